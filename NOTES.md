@@ -1,0 +1,18 @@
+# Notes
+
+## Open questions
+- The installation is endless, yet it has an exit. Here the cursor climbs a fixed series of
+  screens, so that times can be compared, and the installer carries on after it has left.
+- Finishing too much work can cover a door for good. Should that be possible? Here it is, since
+  it makes the order of work matter. The game says when it has happened, and offers a roll back.
+
+## Rules that must always hold
+1. **A bar never lies.** Its length is finished work divided by known work, rounded down to whole
+   cells, even while it slides.
+2. **The totals add up.** A parent's counts are the sums of its children's.
+3. **No floor goes without warning.** Every bar that a folder will shorten flashes before the
+   folder opens, and nothing else shortens a bar. Stomping a task never does.
+4. **What I see is what I stand on.** The filled cells of bars hold me up, and nothing else does.
+5. **I can always get out.** Every screen can be finished, and can be rolled back to its start. A
+   door lets me through just when no filled cell lies on top of it.
+6. **My score is the time that I played,** from the start to the exit, mistakes included.
