@@ -1,0 +1,105 @@
+// How the cursor runs, jumps and falls. Time moves in ticks, and rows are counted from the top.
+
+// The field fits an 80 by 24 terminal, inside a border.
+pub const field_columns = 78
+pub const field_rows = 22
+
+// The filled part of a bar. It can be jumped through from below.
+pub data Floor { x: Int, y: Int, length: Size }
+
+pub fn has_floor(floors: [Floor], x: Int, y: Int) -> Bool {
+  floors.any(floor => floor.y == y and floor.x <= x < floor.x + floor.length)
+}
+
+pub type Move = left | right | jump | stomp
+
+pub table Heading | step: Int {
+  left            | -1
+  still           | 0
+  right           | 1
+}
+
+// The rows that a jump moves down in each tick. After the last, it's a plain fall.
+const jump_arc = [-1, -1, -1, 0, -1, 0, 0, 1, 0, 1]
+const rising_ticks = 5
+
+// A jump still counts if its key comes this many ticks before a landing, or after a ledge.
+const early_jump_ticks = 3
+const late_jump_ticks = 2
+
+pub type Motion =
+  | standing
+  // The floor has just gone, and there's still time to jump.
+  | slipping(ticks: Size)
+  | jumping(ticks: Size)
+  | falling
+  | stomping
+
+pub type Player {
+  pub readonly x: Int,
+  pub readonly y: Int,
+  pub readonly heading: Heading = :still,
+  pub readonly motion: Motion = :standing,
+  jump_ticks_left: Size = 0,
+}
+
+Player is Equal
+
+pub fn Player.new(x: Int, y: Int) -> Player { Player { x, y } }
+
+// A terminal doesn't say when a key is released, so the cursor runs until something stops it.
+pub fn Player.press(edit self, move: Move) {
+  match move {
+    :left => @heading = if @heading is :right { :still } else { :left }
+    :right => @heading = if @heading is :left { :still } else { :right }
+    :jump => @jump_ticks_left = early_jump_ticks
+    :stomp => (@motion, @heading, @jump_ticks_left) = (:stomping, :still, 0)
+  }
+}
+
+pub fn Player.tick(edit self, floors: [Floor]) {
+  // **What I see is what I stand on.** It never sinks into a floor, and stands on nothing else.
+  claim if @y > old @y { @y == old @y + 1 and not has_floor(floors, @x, @y) }
+  claim if @motion is :standing { has_floor(floors, @x, @y + 1) }
+
+  @run()
+  is_supported = has_floor(floors, @x, @y + 1)
+  if @motion is :standing and not is_supported { @motion = :slipping(1) }
+  @jump_if_asked()
+
+  rows = @advance_motion()
+  is_blocked = if rows < 0 { @y == 0 } else { is_supported }
+  if not is_blocked { @y += rows }
+
+  is_rising = @motion is :jumping(ticks) and ticks < rising_ticks
+  if not is_rising and has_floor(floors, @x, @y + 1) { @motion = :standing }
+}
+
+// A stomp goes straight down, so an arrow that's pressed during one waits for the landing.
+fn Player.run(edit self) {
+  if @motion is :stomping { return }
+  x = @x + @heading.step
+  if 0 <= x < field_columns { @x = x } else { @heading = :still }
+}
+
+fn Player.jump_if_asked(edit self) {
+  if @jump_ticks_left == 0 { return }
+  @jump_ticks_left -= 1
+  if @motion is :standing | :slipping(_) { (@motion, @jump_ticks_left) = (:jumping(0), 0) }
+}
+
+// Returns how many rows the cursor tries to move down in this tick.
+fn Player.advance_motion(edit self) -> Int {
+  match @motion {
+    :standing => 0
+    :slipping(ticks) => {
+      @motion = if ticks <= late_jump_ticks { :slipping(ticks + 1) } else { :falling }
+      0
+    }
+    :jumping(ticks) => {
+      @motion = if ticks + 1 < jump_arc.size { :jumping(ticks + 1) } else { :falling }
+      jump_arc[ticks]
+    }
+    :falling | :stomping => 1
+  }
+}
