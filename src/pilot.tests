@@ -1,0 +1,56 @@
+// Plays a scene from a route, which is a list of what a player would do.
+import ./player { Move }
+import ./scene { Scene }
+
+pub type Step =
+  // Runs until the cursor is in this column, and keeps running.
+  | run_to(Int)
+  | jump
+  | stop
+  // These two wait until the cursor is standing.
+  | stomp
+  | land
+  | wait(ticks: Int)
+
+// A route that's still waiting after this many ticks has gone wrong.
+const patience = 150
+
+// Returns the key, if any, that was pressed before each tick. It stops at the door.
+pub fn follow(edit scene: Scene, route: [Step]) -> List<Move?> {
+  var keys = List<Move?>()
+  for step in route {
+    var ticks = 0
+    while not scene.is_through_door() and not is_over(step, scene, ticks) {
+      if ticks == patience { panic("{step} ended at {scene.player.x}, {scene.player.y}") }
+      key = key_for(step, scene, ticks)
+      if key is some(move) { scene.press(move) }
+      keys.push(key)
+      scene.tick()
+      ticks += 1
+    }
+  }
+
+  keys
+}
+
+fn is_over(step: Step, scene: Scene, ticks: Int) -> Bool {
+  match step {
+    :run_to(x) => scene.player.x == x
+    :jump | :stop => ticks == 1
+    :stomp | :land => ticks > 0 and scene.player.motion is :standing
+    :wait(length) => ticks == length
+  }
+}
+
+fn key_for(step: Step, scene: Scene, ticks: Int) -> Move? {
+  player = scene.player
+  match step {
+    :run_to(x) if x < player.x and player.heading is not :left => Move.left
+    :run_to(x) if x > player.x and player.heading is not :right => Move.right
+    :stop if player.heading is :left => Move.right
+    :stop if player.heading is :right => Move.left
+    :jump => Move.jump
+    :stomp if ticks == 0 => Move.stomp
+    else => none
+  }
+}

@@ -1,0 +1,62 @@
+import ./pilot { follow }
+import ./stage { parent, task }
+
+// The bars are numbered in this order, from 0.
+const sample = Stage {
+  title: "Sample",
+  hint: "",
+  start: (2, 19),
+  door: Door { x: 60, y: 15 },
+  root: parent("all", (0, 5), 60, [
+    task("ground", (0, 20), 20, done: 2, of: 2),
+    parent("fonts", (40, 14), 30, [
+      task("serif", (10, 17), 10, done: 2, of: 4),
+      task("sans", (22, 20), 10, done: 0, of: 6),
+    ]),
+  ]),
+}
+
+fn lengths(scene: Scene) -> List<Size> { scene.floors().map(floor => floor.length) }
+
+test "bars start as long as their finished work makes them" {
+  expect lengths(Scene.new(sample)) == [20, 20, 6, 5, 0]
+}
+
+test "standing on a task does nothing, and stomping it lengthens each bar that totals it" {
+  var scene = Scene.new(sample)
+  _ = follow(edit scene, [:run_to(4), :jump, :run_to(12), :stop, :land])
+  expect scene.player.y == 16 and lengths(scene) == [20, 20, 6, 5, 0]
+
+  _ = follow(edit scene, [:stomp])
+  expect scene.player.y == 16 and lengths(scene) == [30, 20, 12, 10, 0]
+}
+
+test "a stomp from the air completes a task, on its filled part or its empty part" {
+  var scene = Scene.new(sample)
+  _ = follow(edit scene, [:run_to(each(10, 14, 15, 19)), :stop, :jump, :wait(5), :stomp])
+  expect scene.player.y == 16 and lengths(scene) == [30, 20, 12, 10, 0]
+}
+
+test "a stomp beside a task or below it misses" {
+  var scene = Scene.new(sample)
+  _ = follow(edit scene, [:run_to(9), :stop, :jump, :wait(5), :stomp, :run_to(12), :stomp])
+  expect scene.player.y == 19 and lengths(scene) == [20, 20, 6, 5, 0]
+}
+
+test "a parent can't be stomped" {
+  var scene = Scene.new(Stage { ..sample, start: (42, 13) })
+  _ = follow(edit scene, [:stomp])
+  expect scene.player.y == 13 and lengths(scene) == [20, 20, 6, 5, 0]
+}
+
+test "the empty part of a bar is no floor, and a fall keeps the work that was done" {
+  var scene = Scene.new(sample)
+  _ = follow(edit scene, [:run_to(12), :stop, :jump, :land, :stomp, :run_to(22), :land])
+  expect scene.player == Player.new(2, 19) and lengths(scene) == [30, 20, 12, 10, 0]
+}
+
+test "the cursor leaves by touching the door" {
+  var scene = Scene.new(Stage { ..sample, door: Door { x: 8, y: 18 } })
+  _ = follow(edit scene, [:run_to(19)])
+  expect scene.is_through_door() and scene.player.x == 8
+}

@@ -1,0 +1,35 @@
+// How one screen of the installer is laid out. The screens themselves are in stages.stet.
+
+// Where a bar is. It fills from `x` toward the right, and its caption is on the row below.
+pub data Track { name: Text, x: Int, y: Int, width: Size }
+
+pub type Bar =
+  | parent(Track, children: List<Bar>)
+  | task(Track, done: Size, known: Size)
+
+pub fn parent(name: Str, at: (Int, Int), width: Size, take children: List<Bar>) -> Bar {
+  :parent(Track { name, x: at.0, y: at.1, width }, children)
+}
+
+pub fn task(name: Str, at: (Int, Int), width: Size, done: Size, of: Size) -> Bar {
+  :task(Track { name, x: at.0, y: at.1, width }, done, of)
+}
+
+pub const door_width = 6
+pub const door_height = 2
+
+// This is the door's top left cell.
+pub data Door { x: Int, y: Int }
+
+pub fn Door.covers(self, x: Int, y: Int) -> Bool {
+  @x <= x < @x + door_width and @y <= y < @y + door_height
+}
+
+pub data Stage {
+  title: Text,
+  hint: Text,
+  // The cursor starts here, and comes back here if it falls off the screen.
+  start: (Int, Int),
+  door: Door,
+  root: Bar,
+}
