@@ -46,6 +46,13 @@ pub fn Scene.floors(self) -> List<Floor> {
   })
 }
 
+// The floors as they'd be if the cursor stomped the task that's right below it.
+pub fn Scene.floors_after_stomp(self) -> List<Floor> {
+  var after = copy self
+  after.complete_task_below()
+  after.floors()
+}
+
 pub fn Scene.is_through_door(self) -> Bool { @door.covers(@player.x, @player.y) }
 
 pub fn Scene.press(edit self, move: Move) { @player.press(move) }

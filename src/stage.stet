@@ -3,9 +3,7 @@
 // Where a bar is. It fills from `x` toward the right, and its caption is on the row below.
 pub data Track { name: Text, x: Int, y: Int, width: Size }
 
-pub type Bar =
-  | parent(Track, children: List<Bar>)
-  | task(Track, done: Size, known: Size)
+pub type Bar = parent(Track, children: List<Bar>) | task(Track, done: Size, known: Size)
 
 pub fn parent(name: Str, at: (Int, Int), width: Size, take children: List<Bar>) -> Bar {
   :parent(Track { name, x: at.0, y: at.1, width }, children)
