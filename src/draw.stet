@@ -1,5 +1,6 @@
 // Paints a scene on a frame that's the size of the field.
 import extra/tui { Color, Frame, Style }
+import ./folder { Folder }
 import ./player { Player }
 import ./scene { Scene }
 import ./stage { Door }
@@ -11,6 +12,9 @@ pub fn ink(color: u8) -> Style { Style { color: :numbered(color), background: ba
 pub const white: u8 = 231
 pub const gray: u8 = 110
 const green: u8 = 46
+const yellow: u8 = 226
+const red: u8 = 203
+const dark_red: u8 = 160
 
 // A parent and its own tasks share a color.
 data Family { filled: u8, empty: u8 }
@@ -29,20 +33,36 @@ pub fn clear(edit frame: Frame) {
 pub fn field(edit frame: Frame, scene: Scene) {
   clear(edit frame)
   bars(edit frame, scene)
+  for folder in scene.folders { icon(edit frame, folder) }
   door(edit frame, scene.door)
   cursor(edit frame, scene.player)
 }
 
 fn bars(edit frame: Frame, scene: Scene) {
   after_stomp = scene.floors_after_stomp()
+  after_slide = scene.floors_after_slide()
   for bar, floor in scene.floors() {
+    if scene.work.counts[bar].known == 0 { continue }
     track = scene.tracks[bar]
     family = family_of(scene, bar)
+    is_lit = is_flash_lit(scene, bar)
+    style = ink(if is_lit { white } else { family.filled })
+    frame.put(track.x, track.y + 1, caption(scene, bar), Style { ..style, reverse: is_lit })
+    if not scene.is_revealed(bar) { continue }
+
+    // Each layer is no longer than the one before it.
     frame.put(track.x, track.y, "░".repeat(track.width), ink(family.empty))
     frame.put(track.x, track.y, "▒".repeat(after_stomp[bar].length), ink(family.empty))
-    frame.put(track.x, track.y, "█".repeat(floor.length), ink(family.filled))
-    frame.put(track.x, track.y + 1, caption(scene, bar), ink(family.filled))
+    frame.put(track.x, track.y, "▓".repeat(floor.length), ink(if is_lit { red } else { dark_red }))
+    frame.put(track.x, track.y, "█".repeat(after_slide[bar].length), style)
   }
+}
+
+// A warning blinks fewer than three times a second, and stays lit while the bar slides.
+fn is_flash_lit(scene: Scene, bar: Size) -> Bool {
+  scene.folders.any(folder => {
+    scene.is_flashing(folder, bar) and folder.ticks_warned is some(ticks) and ticks / 3 % 2 == 0
+  })
 }
 
 fn family_of(scene: Scene, bar: Size) -> Family {
@@ -56,6 +76,16 @@ fn caption(scene: Scene, bar: Size) -> Text {
   label = "{scene.tracks[bar].name} {count.done}/{count.known}"
   if not scene.work.nodes[bar].is_task { return "{label} {count.length(100)}%" }
   if count.done < count.known { "▼ {label}" } else { "✓ {label}" }
+}
+
+fn icon(edit frame: Frame, folder: Folder) {
+  at = folder.icon
+  style = ink(if folder.is_touched() { gray } else { yellow })
+  frame.put(at.x + 1 - at.name.char_count() / 2, at.y - 1, at.name, style)
+  frame.put(at.x, at.y, if folder.is_touched() { "[-]" } else { "[+]" }, Style {
+    ..style,
+    bold: true,
+  })
 }
 
 fn door(edit frame: Frame, at: Door) {

@@ -1,12 +1,14 @@
-// One stage while it's being played: its bars, its door and the cursor.
+// One stage while it's being played: its bars, its folders, its door and the cursor.
+import ./folder { Folder, warning_ticks }
 import ./player { Floor, Move, Player, field_rows }
 import ./stage { Bar, Door, Stage, Track }
-import ./work { Node, Work }
+import ./work { Node, Work, is_part_of, only_finishes }
 
 // A bar has the same index in `tracks` as in `work`. Its length isn't stored anywhere.
 pub type Scene {
   pub readonly tracks: List<Track> = [],
   pub readonly work: Work,
+  pub readonly folders: List<Folder>,
   pub readonly door: Door,
   pub readonly player: Player,
   start: Player,
@@ -14,7 +16,8 @@ pub type Scene {
 
 pub fn Scene.new(stage: Stage) -> Scene {
   start = Player.new(stage.start.0, stage.start.1)
-  var scene = Scene { work: Work.new(), door: stage.door, player: start, start }
+  folders = stage.folders.map(icon => Folder.new(icon))
+  var scene = Scene { work: Work.new(), folders, door: stage.door, player: start, start }
   scene.add_bar(stage.root, none)
   scene
 }
@@ -29,6 +32,12 @@ fn Scene.add_bar(edit self, bar: Bar, parent: Size?) {
     :task(track, done, known) => {
       @tracks.push(track)
       @work.add(index, done, known)
+    }
+    :hidden(track, units, name) => {
+      @tracks.push(track)
+      edit folder =
+        @folders.first_where(each => each.icon.name == name) else panic("no folder is named {name}")
+      folder.hide(index, units)
     }
   }
 }
@@ -53,11 +62,78 @@ pub fn Scene.floors_after_stomp(self) -> List<Floor> {
   after.floors()
 }
 
+// The floors as they'll be once the folders that have been touched are empty.
+pub fn Scene.floors_after_slide(self) -> List<Floor> {
+  var after = copy self
+  for folder in @folders {
+    if not folder.is_touched() { continue }
+    for task in folder.hidden_work { after.work.add(task, done: 0, known: 1) }
+  }
+
+  after.floors()
+}
+
+// Returns whether this folder is warning that the bar is about to get more work.
+pub fn Scene.is_flashing(self, folder: Folder, bar: Size) -> Bool {
+  claim result == (folder.ticks_warned is not none and has_work_for(folder, @work.nodes, bar))
+
+  folder.is_touched() and folder.hidden_work.any(task => @work.counts_toward(task, bar))
+}
+
+spec fn has_work_for(folder: Folder, nodes: [Node], bar: Int) -> Bool {
+  any task in folder.hidden_work { is_part_of(nodes, task, bar) }
+}
+
+spec fn has_warned_of(folder: Folder, nodes: [Node], bar: Int) -> Bool {
+  folder.ticks_warned is some(ticks) and ticks >= warning_ticks and has_work_for(folder, nodes, bar)
+}
+
+// A task has no track until all of its work is known, so that a stomp finishes it for good.
+pub fn Scene.is_revealed(self, bar: Size) -> Bool {
+  not @folders.any(folder => folder.hidden_work.has(bar))
+}
+
 pub fn Scene.is_through_door(self) -> Bool { @door.covers(@player.x, @player.y) }
 
 pub fn Scene.press(edit self, move: Move) { @player.press(move) }
 
 pub fn Scene.tick(edit self) {
+  // **No floor goes without warning.** A bar shrinks only after a folder has flashed it in full.
+  claim every bar, track in old @tracks {
+    if @work.counts[bar].length(track.width) < (old @work).counts[bar].length(track.width) {
+      any folder in old @folders { has_warned_of(folder, (old @work).nodes, bar) }
+    }
+  }
+
+  @discover_work()
+  @move_player()
+  for edit folder in @folders {
+    if folder.icon.covers(@player.x, @player.y) { folder.touch() }
+  }
+}
+
+fn Scene.discover_work(edit self) {
+  claim @work.nodes == (old @work).nodes
+  claim every bar, count in (old @work).counts {
+    @work.counts[bar] == count
+      or any folder in old @folders { has_warned_of(folder, @work.nodes, bar) }
+  }
+
+  for at, edit folder in @folders {
+    invariant @work.nodes == (old @work).nodes
+    invariant every bar, count in (old @work).counts {
+      @work.counts[bar] == count
+        or any each in old @folders { has_warned_of(each, @work.nodes, bar) }
+    }
+
+    prove folder == (old @folders)[at]
+    if folder.tick() is some(task) { @work.add(task, done: 0, known: 1) }
+  }
+}
+
+fn Scene.move_player(edit self) {
+  claim only_finishes(old @work, @work)
+
   // A stomp may start on a task, or reach one in this tick.
   is_stomping = @player.motion is :stomping
   if is_stomping { @complete_task_below() }
@@ -69,8 +145,12 @@ pub fn Scene.tick(edit self) {
 
 // The empty part of a task can be stomped too. It then fills, and catches the cursor.
 fn Scene.complete_task_below(edit self) {
+  claim only_finishes(old @work, @work)
+
   for bar, track in @tracks {
+    invariant only_finishes(old @work, @work)
+
     is_below = track.y == @player.y + 1 and track.x <= @player.x < track.x + track.width
-    if is_below and @work.nodes[bar].is_task { @work.complete(bar) }
+    if is_below and @work.nodes[bar].is_task and @is_revealed(bar) { @work.complete(bar) }
   }
 }

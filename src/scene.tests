@@ -1,5 +1,5 @@
 import ./pilot { follow }
-import ./stage { parent, task }
+import ./stage { Icon, hidden, parent, task }
 
 // The bars are numbered in this order, from 0.
 const sample = Stage {
@@ -59,4 +59,61 @@ test "the cursor leaves by touching the door" {
   var scene = Scene.new(Stage { ..sample, door: Door { x: 8, y: 18 } })
   _ = follow(edit scene, [:run_to(19)])
   expect scene.is_through_door() and scene.player.x == 8
+}
+
+const with_folder = Stage {
+  ..sample,
+  folders: [Icon { name: "more", x: 5, y: 19 }],
+  root: parent("all", (0, 5), 60, [
+    task("ground", (0, 20), 40, done: 2, of: 2),
+    parent("fonts", (40, 14), 30, [
+      task("serif", (10, 17), 10, done: 4, of: 4),
+      hidden("mono", (1, 17), 8, units: 2, folder: "more"),
+    ]),
+  ]),
+}
+
+fn flashing_bars(scene: Scene) -> List<Int> {
+  List
+    .filled_by(scene.tracks.size, bar => bar)
+    .filter(bar => scene.is_flashing(scene.folders[0], bar))
+}
+
+test "a folder flashes its bars, and then slides them back a unit at a time" {
+  var scene = Scene.new(with_folder)
+  _ = follow(edit scene, [:run_to(4), :stop, :wait(30)])
+  expect flashing_bars(scene).is_empty()
+
+  _ = follow(edit scene, [:run_to(5)])
+  for _ in 0..18 {
+    expect flashing_bars(scene) == [0, 2, 4]
+    scene.tick()
+    expect lengths(scene) == [60, 40, 30, 10, 0]
+  }
+
+  scene.tick()
+  expect lengths(scene) == [51, 40, 24, 10, 0]
+  scene.tick()
+  expect lengths(scene) == [45, 40, 20, 10, 0] and flashing_bars(scene).is_empty()
+}
+
+test "a folder opens just once, and stomping what it held wins the floors back" {
+  var scene = Scene.new(with_folder)
+  _ = follow(edit scene, [:run_to(5), :stop, :wait(40), :run_to(9), :run_to(3), :stop, :wait(40)])
+  expect lengths(scene) == [45, 40, 20, 10, 0]
+
+  _ = follow(edit scene, [:jump, :wait(4), :stomp])
+  expect lengths(scene) == [60, 40, 30, 10, 8]
+}
+
+test "a task can't be stomped while it's in its folder" {
+  var scene = Scene.new(with_folder)
+  _ = follow(edit scene, [:jump, :wait(4), :stomp])
+  expect scene.player.y == 19 and not scene.is_revealed(4)
+}
+
+test "a folder can be jumped over" {
+  var scene = Scene.new(with_folder)
+  _ = follow(edit scene, [:run_to(3), :jump, :land])
+  expect scene.player.x > 8 and not scene.folders[0].is_touched()
 }

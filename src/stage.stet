@@ -3,7 +3,10 @@
 // Where a bar is. It fills from `x` toward the right, and its caption is on the row below.
 pub data Track { name: Text, x: Int, y: Int, width: Size }
 
-pub type Bar = parent(Track, children: List<Bar>) | task(Track, done: Size, known: Size)
+pub type Bar =
+  | parent(Track, children: List<Bar>)
+  | task(Track, done: Size, known: Size)
+  | hidden(Track, units: Size, folder: Text)
 
 pub fn parent(name: Str, at: (Int, Int), width: Size, take children: List<Bar>) -> Bar {
   :parent(Track { name, x: at.0, y: at.1, width }, children)
@@ -12,6 +15,18 @@ pub fn parent(name: Str, at: (Int, Int), width: Size, take children: List<Bar>) 
 pub fn task(name: Str, at: (Int, Int), width: Size, done: Size, of: Size) -> Bar {
   :task(Track { name, x: at.0, y: at.1, width }, done, of)
 }
+
+// A task that appears when this folder opens, with none of its work done.
+pub fn hidden(name: Str, at: (Int, Int), width: Size, units: Size, folder: Str) -> Bar {
+  :hidden(Track { name, x: at.0, y: at.1, width }, units, folder)
+}
+
+pub const icon_width = 3
+
+// Where a folder is. Its name is on the row above.
+pub data Icon { name: Text, x: Int, y: Int }
+
+pub fn Icon.covers(self, x: Int, y: Int) -> Bool { @x <= x < @x + icon_width and y == @y }
 
 pub const door_width = 6
 pub const door_height = 2
@@ -29,5 +44,6 @@ pub data Stage {
   // The cursor starts here, and comes back here if it falls off the screen.
   start: (Int, Int),
   door: Door,
+  folders: List<Icon> = [],
   root: Bar,
 }

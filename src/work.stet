@@ -72,6 +72,20 @@ pub spec fn is_part_of(nodes: [Node], bar: Int, whole: Int) -> Bool {
 
 pub fn Work.new() -> Work { Work {} }
 
+// Returns whether work on this task counts toward this bar.
+pub fn Work.counts_toward(self, task: Size, bar: Size) -> Bool {
+  claim result == is_part_of(@nodes, task, bar)
+
+  var at = task
+  while at != bar {
+    invariant is_part_of(@nodes, at, bar) == is_part_of(@nodes, task, bar)
+
+    at = @nodes[at].parent else return false
+  }
+
+  true
+}
+
 // Adds a bar that has no work yet, and returns its index.
 pub fn Work.add_bar(edit self, node: Node) -> Size {
   require if node.parent is some(parent) { parent < @nodes.size and not @nodes[parent].is_task }
@@ -139,15 +153,19 @@ pub fn Work.add(edit self, task: Size, done: Size, known: Size) {
   }
 }
 
+// Whether the only change is that some work has been finished.
+pub spec fn only_finishes(before: Work, after: Work) -> Bool {
+  after.nodes == before.nodes and every bar, count in before.counts {
+    after.counts[bar].done >= count.done and after.counts[bar].known == count.known
+  }
+}
+
 // Finishes the work that's left in a task.
 pub fn Work.complete(edit self, task: Size) {
   require task < @nodes.size, @nodes[task].is_task
 
-  claim @nodes == old @nodes
   claim @counts[task].done == @counts[task].known
-  claim every bar in 0..@nodes.size {
-    @counts[bar].done >= (old @counts)[bar].done and @counts[bar].known == (old @counts)[bar].known
-  }
+  claim only_finishes(old self, self)
 
   @add(task, done: @counts[task].known - @counts[task].done, known: 0)
 }

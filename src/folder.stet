@@ -1,0 +1,47 @@
+// A folder of work that the installer doesn't know of yet. A touch sets off a warning, and after
+// that it gives up one unit of work in each tick. So bars slide back, and are exact all the way.
+import ./stage { Icon }
+
+// This is about a second and a quarter.
+pub const warning_ticks = 18
+
+pub type Folder {
+  pub readonly icon: Icon,
+  // The task that each unit of work belongs to, with the next unit first.
+  pub readonly hidden_work: List<Size> = [],
+  // This is none until the folder is touched.
+  pub readonly ticks_warned: Size? = none,
+}
+
+pub fn Folder.new(icon: Icon) -> Folder { Folder { icon } }
+
+pub fn Folder.hide(edit self, task: Size, units: Size) { @hidden_work.grow_by(units, task) }
+
+pub fn Folder.is_touched(self) -> Bool { @ticks_warned is not none }
+
+pub fn Folder.touch(edit self) {
+  claim @ticks_warned == some(old @ticks_warned else 0)
+
+  if @ticks_warned is none { @ticks_warned = 0 }
+}
+
+// Returns the task that gains a unit of work in this tick, if any does.
+pub fn Folder.tick(edit self) -> Size? {
+  // The warning gets all of its ticks, one at a time, and no work is found or lost until then.
+  claim match old @ticks_warned {
+    none => result is none and self == old self
+    some(ticks) if ticks < warning_ticks =>
+      result is none and @ticks_warned == some(ticks + 1) and @hidden_work == old @hidden_work
+    some(_) => result == (old @hidden_work).first()
+  }
+
+  claim if result is some(task) { old @hidden_work == [task] + @hidden_work }
+
+  ticks = try @ticks_warned
+  if ticks < warning_ticks {
+    @ticks_warned = ticks + 1
+    return none
+  }
+
+  if @hidden_work.is_empty() { none } else { @hidden_work.remove(0) }
+}
