@@ -34,7 +34,7 @@ pub fn field(edit frame: Frame, scene: Scene) {
   clear(edit frame)
   bars(edit frame, scene)
   for folder in scene.folders { icon(edit frame, folder) }
-  door(edit frame, scene.door)
+  door(edit frame, scene.door, scene.is_door_shut())
   cursor(edit frame, scene.player)
 }
 
@@ -88,10 +88,10 @@ fn icon(edit frame: Frame, folder: Folder) {
   })
 }
 
-fn door(edit frame: Frame, at: Door) {
-  style = Style { ..ink(green), bold: true }
+fn door(edit frame: Frame, at: Door, is_shut: Bool) {
+  style = Style { ..ink(if is_shut { red } else { green }), bold: true }
   frame.put(at.x, at.y, "╔════╗", style)
-  frame.put(at.x, at.y + 1, "║NEXT║", style)
+  frame.put(at.x, at.y + 1, if is_shut { "║SHUT║" } else { "║NEXT║" }, style)
 }
 
 fn cursor(edit frame: Frame, player: Player) {

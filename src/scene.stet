@@ -1,7 +1,7 @@
 // One stage while it's being played: its bars, its folders, its door and the cursor.
 import ./folder { Folder, warning_ticks }
-import ./player { Floor, Move, Player, field_rows }
-import ./stage { Bar, Door, Stage, Track }
+import ./player { Floor, Move, Player, field_rows, has_floor }
+import ./stage { Bar, Door, Stage, Track, door_width }
 import ./work { Node, Work, is_part_of, only_finishes }
 
 // A bar has the same index in `tracks` as in `work`. Its length isn't stored anywhere.
@@ -64,9 +64,13 @@ pub fn Scene.floors_after_stomp(self) -> List<Floor> {
 
 // The floors as they'll be once the folders that have been touched are empty.
 pub fn Scene.floors_after_slide(self) -> List<Floor> {
+  @floors_after_emptying(folder => folder.is_touched())
+}
+
+fn Scene.floors_after_emptying(self, is_emptied: fn(Folder) -> Bool) -> List<Floor> {
   var after = copy self
   for folder in @folders {
-    if not folder.is_touched() { continue }
+    if not is_emptied(folder) { continue }
     for task in folder.hidden_work { after.work.add(task, done: 0, known: 1) }
   }
 
@@ -93,7 +97,25 @@ pub fn Scene.is_revealed(self, bar: Size) -> Bool {
   not @folders.any(folder => folder.hidden_work.has(bar))
 }
 
-pub fn Scene.is_through_door(self) -> Bool { @door.covers(@player.x, @player.y) }
+pub fn Scene.is_door_shut(self) -> Bool { is_held_shut(@door, @floors()) }
+
+// Returns whether the door would stay shut even if every folder were opened. Stomps only lengthen
+// bars, so the stage then has to be rolled back.
+pub fn Scene.is_door_sealed(self) -> Bool { is_held_shut(@door, @floors_after_emptying(_ => true)) }
+
+fn is_held_shut(door: Door, floors: [Floor]) -> Bool {
+  claim result == any x in door.x..door.x + door_width { has_floor(floors, x, door.y - 1) }
+
+  for x in door.x..door.x + door_width {
+    if has_floor(floors, x, door.y - 1) { return true }
+  }
+
+  false
+}
+
+pub fn Scene.is_through_door(self) -> Bool {
+  @door.covers(@player.x, @player.y) and not @is_door_shut()
+}
 
 pub fn Scene.press(edit self, move: Move) { @player.press(move) }
 

@@ -56,9 +56,9 @@ test "the empty part of a bar is no floor, and a fall keeps the work that was do
 }
 
 test "the cursor leaves by touching the door" {
-  var scene = Scene.new(Stage { ..sample, door: Door { x: 8, y: 18 } })
+  var scene = Scene.new(Stage { ..sample, door: Door { x: 4, y: 18 } })
   _ = follow(edit scene, [:run_to(19)])
-  expect scene.is_through_door() and scene.player.x == 8
+  expect scene.is_through_door() and scene.player.x == 4
 }
 
 const with_folder = Stage {
@@ -116,4 +116,44 @@ test "a folder can be jumped over" {
   var scene = Scene.new(with_folder)
   _ = follow(edit scene, [:run_to(3), :jump, :land])
   expect scene.player.x > 8 and not scene.folders[0].is_touched()
+}
+
+// The door is beneath the ground, which fills columns 0 to 39.
+fn with_door_at(x: Int) -> Scene { Scene.new(Stage { ..with_folder, door: Door { x, y: 21 } }) }
+
+test "a single filled cell holds a door shut" {
+  expect with_door_at(39).is_door_shut()
+  expect not with_door_at(40).is_door_shut()
+}
+
+// The door is beneath "fonts", which fills columns 0 to 29 until the folder opens.
+const with_trapdoor = Stage {
+  ..with_folder,
+  door: Door { x: 22, y: 18 },
+  root: parent("all", (0, 5), 60, [
+    parent("fonts", (0, 17), 30, [
+      task("ground", (0, 20), 40, done: 4, of: 4),
+      hidden("mono", (42, 20), 8, units: 2, folder: "more"),
+    ]),
+  ]),
+}
+
+test "a door beneath a bar lets nobody through until the bar has shrunk" {
+  var scene = Scene.new(with_trapdoor)
+  _ = follow(edit scene, [:run_to(3), :jump, :run_to(16), :stop, :land, :run_to(31), :stop, :land])
+  _ = follow(edit scene, [:run_to(24), :stop])
+  expect (scene.player.x, scene.player.y) == (24, 19)
+  expect not scene.is_through_door() and not scene.is_door_sealed()
+
+  _ = follow(edit scene, [:run_to(7), :run_to(24), :stop, :wait(20)])
+  expect scene.is_through_door()
+}
+
+test "finishing too much work shuts a door again, for good" {
+  var scene = Scene.new(with_trapdoor)
+  _ = follow(edit scene, [:run_to(18), :jump, :run_to(34), :stop, :land])
+  expect not scene.is_door_shut() and not scene.is_door_sealed()
+
+  _ = follow(edit scene, [:run_to(38), :jump, :run_to(44), :stomp])
+  expect scene.is_door_shut() and scene.is_door_sealed()
 }

@@ -31,7 +31,7 @@ pub fn Icon.covers(self, x: Int, y: Int) -> Bool { @x <= x < @x + icon_width and
 pub const door_width = 6
 pub const door_height = 2
 
-// This is the door's top left cell.
+// This is the door's top left cell. It's shut while any floor lies on top of it.
 pub data Door { x: Int, y: Int }
 
 pub fn Door.covers(self, x: Int, y: Int) -> Bool {
