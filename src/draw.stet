@@ -12,7 +12,7 @@ pub fn ink(color: u8) -> Style { Style { color: :numbered(color), background: ba
 pub const white: u8 = 231
 pub const gray: u8 = 110
 const green: u8 = 46
-const yellow: u8 = 226
+pub const yellow: u8 = 226
 const red: u8 = 203
 const dark_red: u8 = 160
 
@@ -30,11 +30,11 @@ pub fn clear(edit frame: Frame) {
   for row in 0..frame.rows { frame.put(0, row, " ".repeat(frame.columns), ink(white)) }
 }
 
-pub fn field(edit frame: Frame, scene: Scene) {
+pub fn field(edit frame: Frame, scene: Scene, door_sign: Str) {
   clear(edit frame)
   bars(edit frame, scene)
   for folder in scene.folders { icon(edit frame, folder) }
-  door(edit frame, scene.door, scene.is_door_shut())
+  door(edit frame, scene.door, door_sign, scene.is_door_shut())
   cursor(edit frame, scene.player)
 }
 
@@ -88,10 +88,10 @@ fn icon(edit frame: Frame, folder: Folder) {
   })
 }
 
-fn door(edit frame: Frame, at: Door, is_shut: Bool) {
+fn door(edit frame: Frame, at: Door, sign: Str, is_shut: Bool) {
   style = Style { ..ink(if is_shut { red } else { green }), bold: true }
   frame.put(at.x, at.y, "╔════╗", style)
-  frame.put(at.x, at.y + 1, if is_shut { "║SHUT║" } else { "║NEXT║" }, style)
+  frame.put(at.x, at.y + 1, if is_shut { "║SHUT║" } else { "║{sign}║" }, style)
 }
 
 fn cursor(edit frame: Frame, player: Player) {

@@ -4,7 +4,7 @@ import ./stages
 
 fn picture(scene: Scene) -> Text {
   var frame = Frame.new((field_columns, field_rows))
-  field(edit frame, scene)
+  field(edit frame, scene, "NEXT")
   frame.text()
 }
 

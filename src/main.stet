@@ -4,8 +4,7 @@ import io
 import screen_io { ScreenIo }
 import terminal
 import extra/term_ui as ui
-import ./scene { Scene }
-import ./stages
+import ./game { Game, format_time }
 import ./view
 
 // Climb out of an endless installation, on the filled parts of its progress bars.
@@ -15,10 +14,10 @@ data Options is cli.Cli {}
 const time_to_stop = 5s
 
 // Takes over the terminal, runs the view until it ends, and then puts the terminal back.
-fn run_on_screen(edit scene: Scene) -> ui.Ending {
+fn run_on_screen(edit game: Game) -> ui.Ending {
   (ending, received) = terminal.full_screen(time_to_stop, screen => with ScreenIo = screen.io() {
     ui.run(
-      edit scene,
+      edit game,
       ui.Options { uses_mouse: false },
       (edit draft, edit provider) => with ui.View = edit provider { view.show(edit draft) },
     )
@@ -31,10 +30,12 @@ fn run_on_screen(edit scene: Scene) -> ui.Ending {
 
 fn main() -> u8 {
   _ = cli.read<Options>("almost-finished") catch e { return cli.report(e) }
-  var scene = Scene.new(stages.all[0])
-  ending = run_on_screen(edit scene) catch e {
+  var game = Game.new()
+  ending = run_on_screen(edit game) catch e {
     return io.report(1, "almost-finished: can't use the terminal: {e}")
   }
+
+  if game.best_ticks is some(best) { Console.print("Best time: {format_time(best)}") }
 
   match ending {
     :quit => 0

@@ -1,30 +1,36 @@
-// What the screen shows, and what each key does.
+// What each key does, and when the game ticks.
 import extra/term_ui as ui
 import extra/tui { Key }
-import ./draw
-import ./player { Move }
-import ./scene { Scene }
-
-const tick_time = 70ms
-
-table move_for(key: Key) -> Move? {
-  :left or :char('a')             => Move.left
-  :right or :char('d')            => Move.right
-  :up or :char('w') or :char(' ') => Move.jump
-  :down or :char('s')             => Move.stomp
-  _                               => none
-}
+import ./game { Game, tick_time }
+import ./window
 
 // This runs again after every key or timer, so it changes the state only inside a handler.
-pub fn show(edit scene: Scene) {
+pub fn show(edit game: Game) {
   ui.intercept_keys(event => {
     :key(key, :plain) = event else return false
-    move = move_for(key) else return false
-    scene.press(move)
+    handle_key(edit game, key)
     true
   })
 
-  if ui.is_pressed(:char('q')) { ui.quit() }
-  if ui.every("tick", tick_time) { scene.tick() }
-  ui.canvas((edit frame) => draw.field(edit frame, scene))
+  ui.with_size((columns, rows) => {
+    if game.mode is :playing and ui.every("tick", tick_time) {
+      if window.fits((columns, rows)) { game.tick() } else { game.pause() }
+    }
+
+    ui.canvas((edit frame) => window.paint(edit frame, game))
+  })
+}
+
+fn handle_key(edit game: Game, key: Key) {
+  match if key is :char(letter) { Key.char(letter.lower_ascii()) } else { key } {
+    :left | :char('a') => game.press(:left)
+    :right | :char('d') => game.press(:right)
+    :up | :char('w' | ' ') => game.press(:jump)
+    :down | :char('s') => game.press(:stomp)
+    :char('r') => game.roll_back()
+    :char('p') | :escape => if game.mode is :paused { game.play() } else { game.pause() }
+    :enter => game.play()
+    :char('q') => ui.quit()
+    else => {}
+  }
 }

@@ -1,19 +1,76 @@
 // A Session runs the view with no terminal.
-import ./stages
 
-// Returns the scene after these keys are typed and one tick has passed.
-fn after_keys(keys: Str) -> Scene {
-  var scene = Scene.new(stages.all[0]), session = ui.Session.new((80, 24))
-  session.send_keys(keys)
-  _ = session.render((edit provider) => with ui.View = edit provider { show(edit scene) })
-  session.advance(tick_time)
-  _ = session.render((edit provider) => with ui.View = edit provider { show(edit scene) })
-  scene
+type Sitting { game: Game, session: ui.Session }
+
+fn Sitting.new() -> Sitting {
+  Sitting { game: Game.new(), session: ui.Session.new((80, 24)) }
+}
+
+fn Sitting.screen(edit self) -> Text {
+  @session.render((edit provider) => with ui.View = edit provider { show(edit @game) }).text()
+}
+
+// Types the keys, and then lets this many ticks pass.
+fn Sitting.play(edit self, keys: Str, ticks: Int = 0) {
+  @session.send_keys(keys)
+  _ = @screen()
+  for _ in 0..ticks {
+    @session.advance(tick_time)
+    _ = @screen()
+  }
+}
+
+// Returns where the cursor is, one tick after these keys begin a run.
+fn place_after(keys: Str) -> (Int, Int) {
+  var sitting = Sitting.new()
+  sitting.play("\r{keys}", 1)
+  (sitting.game.scene.player.x, sitting.game.scene.player.y)
 }
 
 test "the arrows, the letters and Space move the cursor" {
-  expect after_keys(each("\x1b[D", "a")).player.x == 2
-  expect after_keys(each("\x1b[C", "d")).player.x == 4
-  expect after_keys(each("\x1b[A", "w", " ")).player.y == 18
-  expect after_keys(each("d\x1b[B", "ds")).player.x == 3
+  expect place_after(each("\x1b[D", "a", "A")) == (2, 19)
+  expect place_after(each("\x1b[C", "d")) == (4, 19)
+  expect place_after(each("\x1b[A", "w", " ")) == (3, 18)
+  expect place_after(each("d\x1b[B", "ds")) == (3, 19)
+}
+
+test "the clock starts at Enter, and stops while the game is paused" {
+  var sitting = Sitting.new()
+  sitting.play("d", 5)
+  expect sitting.screen().contains("I accept") and sitting.screen().contains("0:00.00")
+
+  sitting.play("\r", 10)
+  sitting.play(each("p", "\x1b"), 10)
+  expect sitting.screen().contains("PAUSED") and sitting.screen().contains("0:00.70")
+
+  sitting.play("d")
+  sitting.play(each("p", "\r"), 10)
+  expect sitting.screen().contains("0:01.40") and sitting.game.scene.player.x == 3
+}
+
+test "R undoes the work, and the clock keeps its time" {
+  var sitting = Sitting.new()
+  sitting.play("\rdw", 8)
+  sitting.play("s", 2)
+  expect sitting.screen().contains("readme.txt 6/6")
+
+  sitting.play("r")
+  expect sitting.screen().contains("readme.txt 3/6") and sitting.screen().contains("0:00.70")
+}
+
+test "a terminal that's too small pauses the game" {
+  var sitting = Sitting.new()
+  sitting.play("\r", 2)
+  sitting.session.resize(each((79, 24), (80, 23)))
+  sitting.play("", 5)
+  expect sitting.screen().contains("needs 80 by 24")
+
+  sitting.session.resize((120, 40))
+  expect sitting.screen().contains("PAUSED") and sitting.screen().contains("0:00.14")
+}
+
+test "a screen of any size can be drawn" (columns: u8, rows: u8) {
+  var sitting = Sitting.new()
+  sitting.session.resize((Int(columns), Int(rows)))
+  expect sitting.screen().contains("I accept") == (columns >= 80 and rows >= 24)
 }

@@ -1,0 +1,111 @@
+// Paints the installer's window: the border, the clock, the field and any dialog on top of it.
+import extra/tui { Frame, Style }
+import ./draw { gray, ink, white, yellow }
+import ./game { Game, format_time }
+import ./player { field_columns, field_rows }
+import ./stages
+
+const columns = field_columns + 2
+const rows = field_rows + 2
+
+const help = [
+  "← →  or A D     run, until the other arrow stops you ",
+  "↑    or W Space jump, even up through a bar          ",
+  "↓    or S       stomp a ▼ task, even an empty one    ",
+  "[+]             a folder: touch it to find more work ",
+  "R roll back this step       P pause       Q quit     ",
+]
+
+pub fn fits(size: (Int, Int)) -> Bool { size.0 >= columns and size.1 >= rows }
+
+pub fn paint(edit screen: Frame, game: Game) {
+  draw.clear(edit screen)
+  if not fits((screen.columns, screen.rows)) {
+    screen.put(0, 0, "Not enough space to install.", ink(white))
+    screen.put(0, 1, "The game needs {columns} by {rows}.", ink(white))
+    return
+  }
+
+  var field = Frame.new((field_columns, field_rows))
+  draw.field(
+    edit field,
+    game.scene,
+    door_sign: if game.is_on_last_stage() { "EXIT" } else { "NEXT" },
+  )
+  dialog(edit field, dialog_lines(game))
+
+  var window = Frame.new((columns, rows))
+  border(edit window, game)
+  window.put_frame(1, 1, field)
+  screen.put_frame((screen.columns - columns) / 2, (screen.rows - rows) / 2, window)
+}
+
+fn border(edit window: Frame, game: Game) {
+  box(edit window, (0, 0), (columns, rows), ink(gray))
+  bold = Style { ..ink(white), bold: true }
+  window.put(2, 0, " Step {game.stage_index + 1} of {stages.all.size}: {game.stage().title} ", bold)
+  clock = " {format_time(game.ticks)} "
+  window.put(columns - 2 - clock.size, 0, clock, bold)
+  window.put(columns - 24, 0, " P: help ", ink(gray))
+
+  if game.scene.is_door_sealed() {
+    notice = " Too much is finished, and the door is sealed. Press R to roll back. "
+    window.put(2, rows - 1, notice, Style { ..ink(yellow), reverse: true })
+  } else {
+    window.put(2, rows - 1, " {game.stage().hint} ", ink(white))
+  }
+}
+
+fn dialog_lines(game: Game) -> List<Text> {
+  keys: List<Text> = help.map(line => "{line}")
+  match game.mode {
+    :playing => []
+    :title => [
+      "ALMOST FINISHED INSTALLING",
+      "",
+      "You are a cursor, and you have waited long enough.",
+      "Climb the progress bars, and get out as fast as you can.",
+      "",
+    ]
+      + keys
+      + ["", "[ Enter: I accept ]"]
+    :paused => ["SETUP IS PAUSED", ""] + keys + ["", "[ Enter: Continue ]"]
+    :escaped => [
+      "YOU GOT OUT",
+      "",
+      "Time {format_time(game.ticks)}",
+      if game.best_ticks is some(best) and best < game.ticks {
+        "Best {format_time(best)}"
+      } else {
+        "That's your best so far."
+      },
+      "",
+      "Setup will continue without you.",
+      "Now installing update 1 of 4,096...",
+      "",
+      "[ Enter: Reinstall ]   [ Q: Quit ]",
+    ]
+  }
+}
+
+// The first line is the heading.
+fn dialog(edit field: Frame, lines: [Text]) {
+  widest = lines.map(line => line.char_count()).max() else return
+  (width, height) = (widest + 6, lines.size + 4)
+  (left, top) = ((field.columns - width) / 2, (field.rows - height) / 2)
+  paper = Style { color: draw.backdrop, background: :numbered(252) }
+  box(edit field, (left, top), (width, height), paper)
+  for row, line in lines {
+    field.put(left + (width - line.char_count()) / 2, top + 2 + row, line, Style {
+      ..paper,
+      bold: row == 0,
+    })
+  }
+}
+
+fn box(edit frame: Frame, at: (Int, Int), size: (Int, Int), style: Style) {
+  (inside, bottom) = (size.0 - 2, at.1 + size.1 - 1)
+  frame.put(at.0, at.1, "┌{"─".repeat(inside)}┐", style)
+  for row in at.1 + 1..bottom { frame.put(at.0, row, "│{" ".repeat(inside)}│", style) }
+  frame.put(at.0, bottom, "└{"─".repeat(inside)}┘", style)
+}
