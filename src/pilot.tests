@@ -12,6 +12,22 @@ pub type Step =
   | land
   | wait(ticks: Int)
 
+// Reads steps such as "to 8, jump, wait 4, stomp", on any number of lines.
+pub fn parse(route: Str) -> List<Step> {
+  route.replace("\n", ",").split(',').map(step => {
+    (word, rest) = step.trim().cut(' ')
+    match (word, rest?.to_int()) {
+      ("to", some(x)) => Step.run_to(x)
+      ("wait", some(ticks)) => Step.wait(ticks)
+      ("jump", none) => Step.jump
+      ("stop", none) => Step.stop
+      ("stomp", none) => Step.stomp
+      ("land", none) => Step.land
+      else => panic("{step} isn't a step")
+    }
+  })
+}
+
 // A route that's still waiting after this many ticks has gone wrong.
 const patience = 150
 
