@@ -2,6 +2,9 @@
 import sockets { FakeSignals }
 import system { FakeEnv, FakeLog, FakeStdin, FakeStdout }
 import unix { FakeTerminal }
+import ./game { tick_time }
+import ./pilot
+import ./player { Move }
 
 with Env = FakeEnv.new(),
   Log = FakeLog.new(),
@@ -35,4 +38,27 @@ test "the terminal is put back after SIGTERM" {
 test "it says so if there's no terminal" {
   Terminal.attached = false
   expect main() == 1 and Log.lines.any(line => line.contains("can't use the terminal"))
+}
+
+table letter_for(move: Move) -> Str {
+  :left  => "a"
+  :right => "d"
+  :jump  => "w"
+  :stomp => "s"
+}
+
+test "the whole game can be won from the keyboard, and the time is printed" {
+  set_time_limit(120s)
+  run_as_written()  // A key that came late would miss its jump.
+  Stdin.after(1s, "\r")
+  keys = pilot.game_keys()
+  for tick, key in keys {
+    if key is some(move) {
+      Stdin.after(1s + tick_time * tick + tick_time / 2, letter_for(move))
+    }
+  }
+
+  Stdin.after(5s + tick_time * keys.size, "q")
+  expect main() == 0
+  expect Stdout.out.contains("YOU GOT OUT") and Stdout.out.ends_with("Best time: 1:13.78\n")
 }

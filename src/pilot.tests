@@ -1,6 +1,8 @@
 // Plays a scene from a route, which is a list of what a player would do.
 import ./player { Move }
 import ./scene { Scene }
+import ./stages
+import ./walkthrough
 
 pub type Step =
   // Runs until the cursor is in this column, and keeps running.
@@ -70,3 +72,11 @@ fn key_for(step: Step, scene: Scene, ticks: Int) -> Move? {
     else => none
   }
 }
+
+// The key before each tick of the walkthrough of this stage.
+pub fn stage_keys(index: Size) -> List<Move?> {
+  var scene = Scene.new(stages.all[index])
+  follow(edit scene, parse(walkthrough.routes[index]))
+}
+
+pub fn game_keys() -> List<Move?> { List.filled_by(stages.all.size, stage_keys).join([]) }

@@ -1,4 +1,8 @@
 // A Session runs the view with no terminal.
+import ./pilot
+import ./scene { Scene }
+import ./stages
+import ./walkthrough
 
 type Sitting { game: Game, session: ui.Session }
 
@@ -73,4 +77,20 @@ test "a screen of any size can be drawn" (columns: u8, rows: u8) {
   var sitting = Sitting.new()
   sitting.session.resize((Int(columns), Int(rows)))
   expect sitting.screen().contains("I accept") == (columns >= 80 and rows >= 24)
+}
+
+test "a sealed door is announced, until the stage is rolled back" {
+  var sitting = Sitting.new()
+  sitting.game.play()
+  var scene = Scene.new(stages.all[4])
+  too_much = pilot.follow(edit scene, pilot.parse(walkthrough.finishing_every_dependency))
+  for key in List.filled_by(4, pilot.stage_keys).join([]) + too_much {
+    if key is some(move) { sitting.game.press(move) }
+    sitting.game.tick()
+  }
+
+  expect sitting.screen().contains("the door is sealed")
+  sitting.play("r")
+  expect not sitting.screen().contains("the door is sealed")
+  expect sitting.screen().contains("Step 5 of 6") and sitting.game.scene == Scene.new(stages.all[4])
 }
