@@ -16,7 +16,7 @@ pub type Game {
   pub readonly ticks: Size = 0,
   // The quickest escape since the program started.
   pub readonly best_ticks: Size? = none,
-}
+} where stage_index < stages.all.size
 
 pub fn Game.new() -> Game { Game { scene: Scene.new(stages.all[0]) } }
 

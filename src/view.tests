@@ -94,3 +94,18 @@ test "a sealed door is announced, until the stage is rolled back" {
   expect not sitting.screen().contains("the door is sealed")
   expect sitting.screen().contains("Step 5 of 6") and sitting.game.scene == Scene.new(stages.all[4])
 }
+
+test "the ending shows the time, and the best time if that was quicker" {
+  var sitting = Sitting.new()
+  for (idle_ticks, verdict) in [(0, "your best so far"), (10, "Best 1:13.78")] {
+    sitting.play("\r", idle_ticks)
+    for key in pilot.game_keys() {
+      if key is some(move) { sitting.game.press(move) }
+      sitting.game.tick()
+    }
+
+    expect sitting.screen().contains(verdict)
+  }
+
+  expect sitting.screen().contains("Time 1:14.48")
+}

@@ -9,8 +9,8 @@ const columns = field_columns + 2
 const rows = field_rows + 2
 
 const help = [
-  "← →  or A D     run, until the other arrow stops you ",
-  "↑    or W Space jump, even up through a bar          ",
+  "← →  or A, D    run, until the other arrow stops you ",
+  "↑    or W       jump (Space too), even through a bar ",
   "↓    or S       stomp a ▼ task, even an empty one    ",
   "[+]             a folder: touch it to find more work ",
   "R roll back this step       P pause       Q quit     ",

@@ -74,6 +74,8 @@ pub fn Work.new() -> Work { Work {} }
 
 // Returns whether work on this task counts toward this bar.
 pub fn Work.counts_toward(self, task: Size, bar: Size) -> Bool {
+  require task < @nodes.size
+
   claim result == is_part_of(@nodes, task, bar)
 
   var at = task
@@ -99,6 +101,7 @@ pub fn Work.add_bar(edit self, node: Node) -> Size {
 // Adds finished and known work to a task, and to every bar that totals it.
 pub fn Work.add(edit self, task: Size, done: Size, known: Size) {
   require task < @nodes.size, @nodes[task].is_task
+  require @counts[task].done + done <= @counts[task].known + known
 
   claim @nodes == old @nodes
   claim every bar in 0..@nodes.size {
