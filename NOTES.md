@@ -11,8 +11,20 @@
    cells, even while it slides.
 2. **The totals add up.** A parent's counts are the sums of its children's.
 3. **No floor goes without warning.** Every bar that a folder will shorten flashes before the
-   folder opens, and nothing else shortens a bar. Stomping a task never does.
+   folder opens, and nothing else shortens a bar, short of a roll back. A stomp never does.
 4. **What I see is what I stand on.** The filled cells of bars hold me up, and nothing else does.
 5. **I can always get out.** Every screen can be finished, and can be rolled back to its start. A
    door lets me through just when no filled cell lies on top of it.
 6. **My score is the time that I played,** from the start to the exit, mistakes included.
+
+## Other rules
+- A folder opens once. Its warning lasts 18 ticks of 70 ms, and then it adds one unit of known work
+  in each tick. Every bar that totals its tasks flashes, even one that rounding leaves as long.
+- A task from a folder starts with nothing done. It has no track, and can't be stomped, until all
+  of its work has been counted. A bar with no known work isn't drawn.
+- Only a task can be stomped, and never a parent.
+- A jump rises four rows. It still counts if its key comes just before a landing or after a ledge.
+- Falling off the screen returns the cursor to the start, and keeps the work as it is.
+- The clock starts at Enter and counts ticks, so a terminal that lags slows the clock with the
+  game. A terminal that's too small pauses the game.
+- The best time lasts until the program ends.
