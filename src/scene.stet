@@ -141,14 +141,7 @@ fn Scene.discover_work(edit self) {
       or any folder in old @folders { has_warned_of(folder, @work.nodes, bar) }
   }
 
-  for at, edit folder in @folders {
-    invariant @work.nodes == (old @work).nodes
-    invariant every bar, count in (old @work).counts {
-      @work.counts[bar] == count
-        or any each in old @folders { has_warned_of(each, @work.nodes, bar) }
-    }
-
-    prove folder == (old @folders)[at]
+  for edit folder in @folders {
     if folder.tick() is some(task) { @work.add(task, done: 0, known: 1) }
   }
 }
@@ -170,8 +163,6 @@ fn Scene.complete_task_below(edit self) {
   claim only_finishes(old @work, @work)
 
   for bar, track in @tracks {
-    invariant only_finishes(old @work, @work)
-
     is_below = track.y == @player.y + 1 and track.x <= @player.x < track.x + track.width
     if is_below and @work.nodes[bar].is_task and @is_revealed(bar) { @work.complete(bar) }
   }

@@ -79,11 +79,7 @@ pub fn Work.counts_toward(self, task: Size, bar: Size) -> Bool {
   claim result == is_part_of(@nodes, task, bar)
 
   var at = task
-  while at != bar {
-    invariant is_part_of(@nodes, at, bar) == is_part_of(@nodes, task, bar)
-
-    at = @nodes[at].parent else return false
-  }
+  while at != bar { at = @nodes[at].parent else return false }
 
   true
 }
@@ -115,8 +111,6 @@ pub fn Work.add(edit self, task: Size, done: Size, known: Size) {
 
   var next: Size? = task
   while next is some(at) {
-    invariant @counts.size == @nodes.size
-    invariant if next is some(first) { first < @nodes.size }
     invariant every bar in 0..@nodes.size {
       if next is some(first) and bar <= first {
         @counts[bar] == (old @counts)[bar]
