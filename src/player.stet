@@ -62,6 +62,9 @@ pub fn Player.tick(edit self, floors: [Floor]) {
   claim if @y > old @y { @y == old @y + 1 and not has_floor(floors, @x, @y) }
   claim if @motion is :standing { has_floor(floors, @x, @y + 1) }
 
+  // A stomp goes straight down.
+  claim if old @motion is :stomping { @x == old @x and @y >= old @y }
+
   @run()
   is_supported = has_floor(floors, @x, @y + 1)
   if @motion is :standing and not is_supported { @motion = :slipping(1) }

@@ -13,6 +13,8 @@ pub type Scene {
   pub readonly player: Player,
   start: Player,
 }
+  claim @tracks.size == @work.nodes.size
+  claim @player.y < field_rows and @start.y + 1 < field_rows
 
 pub fn Scene.new(stage: Stage) -> Scene {
   start = Player.new(stage.start.0, stage.start.1)
@@ -58,7 +60,7 @@ pub fn Scene.floors(self) -> List<Floor> {
 // The floors as they'd be if the cursor stomped the task that's right below it.
 pub fn Scene.floors_after_stomp(self) -> List<Floor> {
   var after = copy self
-  after.complete_task_below()
+  after.complete_task_below(@player)
   after.floors()
 }
 
@@ -94,7 +96,15 @@ spec fn has_warned_of(folder: Folder, nodes: [Node], bar: Int) -> Bool {
 
 // A task has no track until all of its work is known, so that a stomp finishes it for good.
 pub fn Scene.is_revealed(self, bar: Size) -> Bool {
+  claim result == is_counted(@folders, bar)
+
   not @folders.any(folder => folder.hidden_work.has(bar))
+}
+
+spec fn is_counted(folders: [Folder], task: Int) -> Bool {
+  every folder in folders {
+    every unit in folder.hidden_work { unit != task }
+  }
 }
 
 pub fn Scene.is_door_shut(self) -> Bool { is_held_shut(@door, @floors()) }
@@ -127,6 +137,18 @@ pub fn Scene.tick(edit self) {
     }
   }
 
+  // A stomp finishes all of the task that it hits, and no other work is ever done or undone.
+  claim every bar, node in @work.nodes {
+    if node.is_task {
+      @work.counts[bar].done
+        == if is_stomped(old @player, self, bar) {
+          @work.counts[bar].known
+        } else {
+          (old @work).counts[bar].done
+        }
+    }
+  }
+
   @discover_work()
   @move_player()
   for edit folder in @folders {
@@ -134,8 +156,26 @@ pub fn Scene.tick(edit self) {
   }
 }
 
+// Whether a stomp hit this task, in a tick that the cursor began as `before`. It hits the track
+// right below it, and if it drops a row, the one that's below it then.
+spec fn is_stomped(before: Player, after: Scene, task: Int) -> Bool {
+  before.motion is :stomping
+    and (is_in_reach(after, task, before.x, before.y)
+      or (after.player.y != before.y and is_in_reach(after, task, before.x, before.y + 1)))
+}
+
+// Whether this bar is a task whose track is showing, right below this cell.
+spec fn is_in_reach(scene: Scene, bar: Int, x: Int, y: Int) -> Bool {
+  0 <= bar < scene.tracks.size
+    and scene.work.nodes[bar].is_task
+    and is_counted(scene.folders, bar)
+    and scene.tracks[bar].y == y + 1
+    and scene.tracks[bar].x <= x < scene.tracks[bar].x + scene.tracks[bar].width
+}
+
 fn Scene.discover_work(edit self) {
   claim @work.nodes == (old @work).nodes
+  claim every bar, count in (old @work).counts { @work.counts[bar].done == count.done }
   claim every bar, count in (old @work).counts {
     @work.counts[bar] == count
       or any folder in old @folders { has_warned_of(folder, @work.nodes, bar) }
@@ -148,22 +188,35 @@ fn Scene.discover_work(edit self) {
 
 fn Scene.move_player(edit self) {
   claim only_finishes(old @work, @work)
+  claim every bar, count in (old @work).counts {
+    if @work.nodes[bar].is_task {
+      @work.counts[bar].done
+        == if is_stomped(old @player, self, bar) { count.known } else { count.done }
+    }
+  }
 
   // A stomp may start on a task, or reach one in this tick.
-  is_stomping = @player.motion is :stomping
-  if is_stomping { @complete_task_below() }
-  @player.tick(@floors())
-  if is_stomping { @complete_task_below() }
+  var moved = @player
+  is_stomping = moved.motion is :stomping
+  if is_stomping { @complete_task_below(moved) }
+  moved.tick(@floors())
+  if is_stomping { @complete_task_below(moved) }
 
-  if @player.y >= field_rows { @player = @start }
+  @player = if moved.y < field_rows { moved } else { @start }
 }
 
 // The empty part of a task can be stomped too. It then fills, and catches the cursor.
-fn Scene.complete_task_below(edit self) {
+fn Scene.complete_task_below(edit self, cursor: Player) {
   claim only_finishes(old @work, @work)
+  claim every bar, count in (old @work).counts {
+    if @work.nodes[bar].is_task {
+      @work.counts[bar].done
+        == if is_in_reach(old self, bar, cursor.x, cursor.y) { count.known } else { count.done }
+    }
+  }
 
   for bar, track in @tracks {
-    is_below = track.y == @player.y + 1 and track.x <= @player.x < track.x + track.width
+    is_below = track.y == cursor.y + 1 and track.x <= cursor.x < track.x + track.width
     if is_below and @work.nodes[bar].is_task and @is_revealed(bar) { @work.complete(bar) }
   }
 }

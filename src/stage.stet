@@ -1,4 +1,5 @@
 // How one screen of the installer is laid out. The screens themselves are in stages.stet.
+import ./player { field_rows }
 
 // Where a bar is. It fills from `x` toward the right, and its caption is on the row below.
 pub data Track { name: Text, x: Int, y: Int, width: Size }
@@ -46,4 +47,4 @@ pub data Stage {
   door: Door,
   folders: List<Icon> = [],
   root: Bar,
-}
+} where start.1 + 1 < field_rows

@@ -62,6 +62,7 @@ spec fn is_child(nodes: [Node], bar: Int, parent: Int) -> Bool {
 pub spec fn is_part_of(nodes: [Node], bar: Int, whole: Int) -> Bool {
   decreases max(bar, 0)
   claim if result { whole <= bar }
+  claim if result and bar != whole and is_tree(nodes) { whole >= 0 and not nodes[whole].is_task }
 
   if bar == whole { return true }
   0 <= bar < nodes.size
@@ -150,7 +151,7 @@ pub fn Work.add(edit self, task: Size, done: Size, known: Size) {
   }
 }
 
-// Whether the only change is that some work has been finished.
+// Whether the only change is that some work has been finished. It doesn't say which, or how much.
 pub spec fn only_finishes(before: Work, after: Work) -> Bool {
   after.nodes == before.nodes and every bar, count in before.counts {
     after.counts[bar].done >= count.done and after.counts[bar].known == count.known
@@ -163,6 +164,9 @@ pub fn Work.complete(edit self, task: Size) {
 
   claim @counts[task].done == @counts[task].known
   claim only_finishes(old self, self)
+  claim every other, node in @nodes {
+    if node.is_task and other != task { @counts[other] == (old @counts)[other] }
+  }
 
   @add(task, done: @counts[task].known - @counts[task].done, known: 0)
 }
