@@ -8,6 +8,8 @@ pub const field_rows = 22
 pub data Floor { x: Int, y: Int, length: Size }
 
 pub fn has_floor(floors: [Floor], x: Int, y: Int) -> Bool {
+  claim result == any floor in floors { floor.y == y and 0 <= x - floor.x < floor.length }
+
   floors.any(floor => floor.y == y and floor.x <= x < floor.x + floor.length)
 }
 
@@ -35,6 +37,27 @@ pub type Motion =
   | falling
   | stomping
 
+// How much longer the cursor may stay up with no floor, by a late jump and its arc.
+pub spec fn ticks_aloft(motion: Motion) -> Int {
+  claim 0 <= result <= 13
+
+  match motion {
+    :standing => 12
+    :slipping(ticks) => max(13 - ticks, 10)
+    :jumping(ticks) => max(10 - ticks, 1)
+    :falling | :stomping => 0
+  }
+}
+
+// Whether a tick brought the cursor nearer to a plain fall, or dropped it a row in one.
+pub spec fn gives_way(before: Player, after: Player) -> Bool {
+  if ticks_aloft(before.motion) > 0 {
+    ticks_aloft(after.motion) < ticks_aloft(before.motion)
+  } else {
+    ticks_aloft(after.motion) == 0 and after.y == before.y + 1
+  }
+}
+
 pub type Player {
   pub readonly x: Int,
   pub readonly y: Int,
@@ -46,6 +69,11 @@ pub type Player {
 Player is Equal
 
 pub fn Player.new(x: Int, y: Int) -> Player { Player { x, y } }
+
+// Returns a cursor at rest in this cell, which falls if there's no floor to stand on.
+pub fn Player.placed(x: Int, y: Int, floors: [Floor]) -> Player {
+  Player { x, y, motion: if has_floor(floors, x, y + 1) { :standing } else { :falling } }
+}
 
 // A terminal doesn't say when a key is released, so the cursor runs until something stops it.
 pub fn Player.press(edit self, move: Move) {
@@ -61,6 +89,9 @@ pub fn Player.tick(edit self, floors: [Floor]) {
   // **What I see is what I stand on.** It never sinks into a floor, and stands on nothing else.
   claim if @y > old @y { @y == old @y + 1 and not has_floor(floors, @x, @y) }
   claim if @motion is :standing { has_floor(floors, @x, @y + 1) }
+
+  // Nothing else keeps it in the air for long, either.
+  claim has_floor(floors, @x, old @y + 1) or @motion is :standing or gives_way(old self, self)
 
   // A stomp goes straight down.
   claim if old @motion is :stomping { @x == old @x and @y >= old @y }

@@ -1,6 +1,6 @@
 // One stage while it's being played: its bars, its folders, its door and the cursor.
 import ./folder { Folder, warning_ticks }
-import ./player { Floor, Move, Player, field_rows, has_floor }
+import ./player { Floor, Move, Player, field_rows, gives_way, has_floor, ticks_aloft }
 import ./stage { Bar, Door, Stage, Track, door_width }
 import ./work { Node, Work, is_part_of, only_finishes }
 
@@ -11,18 +11,44 @@ pub type Scene {
   pub readonly folders: List<Folder>,
   pub readonly door: Door,
   pub readonly player: Player,
-  start: Player,
+  start: (Int, Int),
 }
   claim @tracks.size == @work.nodes.size
-  claim @player.y < field_rows and @start.y + 1 < field_rows
+  claim @player.y < field_rows and @start.1 + 1 < field_rows
+  // **What I see is what I stand on,** whatever a slide or a stomp has done to the bars.
+  claim every pub method {
+    if stands_only_on_floor(old self) { stands_only_on_floor(self) }
+  }
+
+// Whether a bar fills this cell, by its counts as they are now.
+pub spec fn is_filled(scene: Scene, x: Int, y: Int) -> Bool {
+  any bar, track in scene.tracks {
+    track.y == y and track.x <= x < track.x + length_of(scene, bar)
+  }
+}
+
+// How many cells of a bar are filled. This is the spec's rule, which `Count.length` has to meet.
+pub spec fn length_of(scene: Scene, bar: Int) -> Int {
+  count = scene.work.counts.get(bar) else return 0
+  if count.known == 0 { 0 } else { count.done * scene.tracks[bar].width / count.known }
+}
+
+pub spec fn stands_only_on_floor(scene: Scene) -> Bool {
+  if scene.player.motion is :standing { is_filled(scene, scene.player.x, scene.player.y + 1) }
+}
 
 pub fn Scene.new(stage: Stage) -> Scene {
-  start = Player.new(stage.start.0, stage.start.1)
+  claim stands_only_on_floor(result)
+
+  (start, player) = (stage.start, Player.new(stage.start.0, stage.start.1))
   folders = stage.folders.map(icon => Folder.new(icon))
-  var scene = Scene { work: Work.new(), folders, door: stage.door, player: start, start }
+  var scene = Scene { work: Work.new(), folders, door: stage.door, player, start }
   scene.add_bar(stage.root, none)
+  scene.player = scene.player_at_start()
   scene
 }
+
+fn Scene.player_at_start(self) -> Player { Player.placed(@start.0, @start.1, @floors()) }
 
 fn Scene.add_bar(edit self, bar: Bar, parent: Size?) {
   index = @work.add_bar(Node { parent, is_task: bar is not :parent(_, _) })
@@ -48,8 +74,12 @@ fn Scene.add_bar(edit self, bar: Bar, parent: Size?) {
 pub fn Scene.floors(self) -> List<Floor> {
   claim result.size == @tracks.size
   claim every bar, track in @tracks {
-    result[bar] == Floor { x: track.x, y: track.y, length: @work.counts[bar].length(track.width) }
+    result[bar].x == track.x
+      and result[bar].y == track.y
+      and result[bar].length == length_of(self, bar)
   }
+
+  claim every x: Int, y: Int { has_floor(result, x, y) == is_filled(self, x, y) }
 
   List.filled_by(@tracks.size, bar => {
     track = @tracks[bar]
@@ -127,7 +157,14 @@ pub fn Scene.is_through_door(self) -> Bool {
   @door.covers(@player.x, @player.y) and not @is_door_shut()
 }
 
-pub fn Scene.press(edit self, move: Move) { @player.press(move) }
+pub fn Scene.press(edit self, move: Move) {
+  // A key changes only what the cursor will do, and wins it no time in the air.
+  claim self == Scene { ..old self, player: @player }
+  claim @player.x == (old @player).x and @player.y == (old @player).y
+  claim ticks_aloft(@player.motion) <= ticks_aloft((old @player).motion)
+
+  @player.press(move)
+}
 
 pub fn Scene.tick(edit self) {
   // **No floor goes without warning.** A bar shrinks only after a folder has flashed it in full.
@@ -149,10 +186,35 @@ pub fn Scene.tick(edit self) {
     }
   }
 
+  // The cursor drops a row at a time, into a cell that's empty once this tick's slide is over. Only
+  // its own stomp can then fill that cell.
+  claim if @player.y > (old @player).y {
+    @player.y == (old @player).y + 1
+      and ((old @player).motion is :stomping or not is_filled(self, @player.x, @player.y))
+      and (not is_filled(old self, @player.x, @player.y) or is_row_sliding(old self, @player.y))
+  }
+
+  // With no filled cell below it, the cursor is on its way down. From the last row, it starts
+  // again.
+  claim (old @player).y == field_rows - 1
+    or is_filled(self, @player.x, (old @player).y + 1)
+    or @player.motion is :standing
+    or gives_way(old @player, @player)
+
   @discover_work()
   @move_player()
-  for edit folder in @folders {
-    if folder.icon.covers(@player.x, @player.y) { folder.touch() }
+  touch_folders(edit @folders, @player)
+}
+
+fn touch_folders(edit folders: List<Folder>, cursor: Player) {
+  for edit folder in folders {
+    if folder.icon.covers(cursor.x, cursor.y) { folder.touch() }
+  }
+}
+
+spec fn is_row_sliding(scene: Scene, y: Int) -> Bool {
+  any bar, track in scene.tracks {
+    track.y == y and any folder in scene.folders { has_warned_of(folder, scene.work.nodes, bar) }
   }
 }
 
@@ -175,6 +237,10 @@ spec fn is_in_reach(scene: Scene, bar: Int, x: Int, y: Int) -> Bool {
 
 fn Scene.discover_work(edit self) {
   claim @work.nodes == (old @work).nodes
+  claim every x: Int, y: Int {
+    if is_filled(old self, x, y) { is_filled(self, x, y) or is_row_sliding(old self, y) }
+  }
+
   claim every bar, count in (old @work).counts { @work.counts[bar].done == count.done }
   claim every bar, count in (old @work).counts {
     @work.counts[bar] == count
@@ -195,6 +261,17 @@ fn Scene.move_player(edit self) {
     }
   }
 
+  claim stands_only_on_floor(self)
+  claim if @player.y > (old @player).y {
+    @player.y == (old @player).y + 1 and not is_filled(old self, @player.x, @player.y)
+  }
+
+  claim (old @player).motion is :stomping or @work == old @work
+  claim (old @player).y == field_rows - 1
+    or is_filled(self, @player.x, (old @player).y + 1)
+    or @player.motion is :standing
+    or gives_way(old @player, @player)
+
   // A stomp may start on a task, or reach one in this tick.
   var moved = @player
   is_stomping = moved.motion is :stomping
@@ -202,12 +279,16 @@ fn Scene.move_player(edit self) {
   moved.tick(@floors())
   if is_stomping { @complete_task_below(moved) }
 
-  @player = if moved.y < field_rows { moved } else { @start }
+  @player = if moved.y < field_rows { moved } else { @player_at_start() }
 }
 
 // The empty part of a task can be stomped too. It then fills, and catches the cursor.
 fn Scene.complete_task_below(edit self, cursor: Player) {
   claim only_finishes(old @work, @work)
+  claim every x: Int, y: Int {
+    if is_filled(old self, x, y) { is_filled(self, x, y) }
+  }
+
   claim every bar, count in (old @work).counts {
     if @work.nodes[bar].is_task {
       @work.counts[bar].done

@@ -157,3 +157,14 @@ test "finishing too much work shuts a door again, for good" {
   _ = follow(edit scene, [:run_to(38), :jump, :run_to(44), :stomp])
   expect scene.is_door_shut() and scene.is_door_sealed()
 }
+
+test "a cursor that starts in the air never stands there, even when it comes back from a fall" {
+  var scene = Scene.new(Stage { ..sample, start: (50, 19) }), rows = List<Int>()
+  for _ in 0..7 {
+    expect scene.player.motion is :falling
+    rows.push(scene.player.y)
+    scene.tick()
+  }
+
+  expect rows == [19, 20, 21, 19, 20, 21, 19]
+}
