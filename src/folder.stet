@@ -25,6 +25,19 @@ pub fn Folder.touch(edit self) {
   if @ticks_warned is none { @ticks_warned = 0 }
 }
 
+// Whether `after` is the same folder a tick later. It keeps all of its work until the warning has
+// had its ticks, and then gives up one unit in each.
+pub spec fn is_one_tick_on(before: Folder, after: Folder, is_touched_now: Bool) -> Bool {
+  after.icon == before.icon and match before.ticks_warned {
+    none => after.hidden_work == before.hidden_work
+      and after.ticks_warned == if is_touched_now { some(0) } else { none }
+    some(ticks) if ticks < warning_ticks =>
+      after.hidden_work == before.hidden_work and after.ticks_warned == some(ticks + 1)
+    some(ticks) => after.ticks_warned == some(ticks)
+      and after.hidden_work == before.hidden_work[min(1, before.hidden_work.size)..]
+  }
+}
+
 // Returns the task that gains a unit of work in this tick, if any does.
 pub fn Folder.tick(edit self) -> Size? {
   // The warning gets all of its ticks, one at a time, and no work is found or lost until then.

@@ -1,6 +1,6 @@
 // A run through the stages, against the clock.
 import ./player { Move }
-import ./scene { Scene }
+import ./scene { Scene, shrinks_only_after_warning, stands_only_on_floor }
 import ./stage { Stage }
 import ./stages
 
@@ -17,6 +17,22 @@ pub type Game {
   // The quickest escape since the program started.
   pub readonly best_ticks: Size? = none,
 } where stage_index < stages.all.size
+  claim stands_only_on_floor(@scene)
+  // **No floor goes without warning,** until a roll back, the next stage or the next run.
+  claim every method except [roll_back] {
+    shrinks_only_after_warning(old @scene, @scene)
+      or @stage_index == old @stage_index + 1
+      or (old @mode is :escaped and @mode is :playing)
+  }
+
+// Whether the bars, the folders and the clock are all just as they were.
+pub spec fn is_undisturbed(before: Game, after: Game) -> Bool {
+  after.stage_index == before.stage_index
+    and after.ticks == before.ticks
+    and after.scene.tracks == before.scene.tracks
+    and after.scene.work == before.scene.work
+    and after.scene.folders == before.scene.folders
+}
 
 pub fn Game.new() -> Game { Game { scene: Scene.new(stages.all[0]) } }
 
@@ -26,7 +42,7 @@ pub fn Game.is_on_last_stage(self) -> Bool { @stage_index == stages.all.size - 1
 
 // Starts a run, or resumes one that's paused.
 pub fn Game.play(edit self) {
-  claim if old @mode is :playing | :paused { @ticks == old @ticks }
+  claim if old @mode is not :escaped { self == Game { ..old self, mode: :playing } }
   claim if old @mode is :escaped { @ticks == 0 and @stage_index == 0 }
 
   if @mode is :escaped { self = Game { ..Game.new(), best_ticks: @best_ticks } }
@@ -34,13 +50,14 @@ pub fn Game.play(edit self) {
 }
 
 pub fn Game.pause(edit self) {
-  claim @ticks == old @ticks
+  claim self == Game { ..old self, mode: if old @mode is :playing { :paused } else { old @mode } }
 
   if @mode is :playing { @mode = :paused }
 }
 
 pub fn Game.press(edit self, move: Move) {
-  claim @ticks == old @ticks
+  claim is_undisturbed(old self, self) and @mode == old @mode
+  claim if @mode is not :playing { self == old self }
 
   if @mode is :playing { @scene.press(move) }
 }
@@ -55,6 +72,9 @@ pub fn Game.roll_back(edit self) {
 pub fn Game.tick(edit self) {
   // **My score is the time that I played.** Every tick of play is counted, and no other is.
   claim @ticks == old @ticks + (if old @mode is :playing { 1 } else { 0 })
+
+  // Nothing moves while the clock is stopped.
+  claim if old @mode is not :playing { self == old self }
 
   if @mode is not :playing { return }
   @ticks += 1

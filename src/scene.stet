@@ -1,7 +1,7 @@
 // One stage while it's being played: its bars, its folders, its door and the cursor.
-import ./folder { Folder, warning_ticks }
+import ./folder { Folder, is_one_tick_on, warning_ticks }
 import ./player { Floor, Move, Player, field_rows, gives_way, has_floor, ticks_aloft }
-import ./stage { Bar, Door, Stage, Track, door_width }
+import ./stage { Bar, Door, Icon, Stage, Track, door_width }
 import ./work { Node, Work, is_part_of, only_finishes }
 
 // A bar has the same index in `tracks` as in `work`. Its length isn't stored anywhere.
@@ -15,6 +15,8 @@ pub type Scene {
 }
   claim @tracks.size == @work.nodes.size
   claim @player.y < field_rows and @start.1 + 1 < field_rows
+  // **No floor goes without warning.** A bar shrinks only after a folder has flashed it in full.
+  claim every pub method { shrinks_only_after_warning(old self, self) }
   // **What I see is what I stand on,** whatever a slide or a stomp has done to the bars.
   claim every pub method {
     if stands_only_on_floor(old self) { stands_only_on_floor(self) }
@@ -31,6 +33,17 @@ pub spec fn is_filled(scene: Scene, x: Int, y: Int) -> Bool {
 pub spec fn length_of(scene: Scene, bar: Int) -> Int {
   count = scene.work.counts.get(bar) else return 0
   if count.known == 0 { 0 } else { count.done * scene.tracks[bar].width / count.known }
+}
+
+// Whether the layout is the same, and each bar is at least as long unless a folder had warned of
+// it.
+pub spec fn shrinks_only_after_warning(before: Scene, after: Scene) -> Bool {
+  after.tracks == before.tracks
+    and after.door == before.door
+    and every bar in 0..before.tracks.size {
+      length_of(after, bar) >= length_of(before, bar)
+        or any folder in before.folders { has_warned_of(folder, before.work.nodes, bar) }
+    }
 }
 
 pub spec fn stands_only_on_floor(scene: Scene) -> Bool {
@@ -167,11 +180,10 @@ pub fn Scene.press(edit self, move: Move) {
 }
 
 pub fn Scene.tick(edit self) {
-  // **No floor goes without warning.** A bar shrinks only after a folder has flashed it in full.
-  claim every bar, track in old @tracks {
-    if @work.counts[bar].length(track.width) < (old @work).counts[bar].length(track.width) {
-      any folder in old @folders { has_warned_of(folder, (old @work).nodes, bar) }
-    }
+  // A warning starts just when the cursor touches its folder, and no tick of it is skipped.
+  claim @folders.size == (old @folders).size
+  claim every at, before in old @folders {
+    is_one_tick_on(before, @folders[at], is_on_icon(@player, before.icon))
   }
 
   // A stomp finishes all of the task that it hits, and no other work is ever done or undone.
@@ -206,7 +218,23 @@ pub fn Scene.tick(edit self) {
   touch_folders(edit @folders, @player)
 }
 
+spec fn is_on_icon(cursor: Player, icon: Icon) -> Bool {
+  cursor.y == icon.y and 0 <= cursor.x - icon.x < 3
+}
+
 fn touch_folders(edit folders: List<Folder>, cursor: Player) {
+  claim folders.size == (old folders).size
+  claim every at, before in old folders {
+    folders[at].icon == before.icon
+      and folders[at].hidden_work == before.hidden_work
+      and folders[at].ticks_warned
+        == if is_on_icon(cursor, before.icon) {
+          some(before.ticks_warned else 0)
+        } else {
+          before.ticks_warned
+        }
+  }
+
   for edit folder in folders {
     if folder.icon.covers(cursor.x, cursor.y) { folder.touch() }
   }
@@ -236,7 +264,8 @@ spec fn is_in_reach(scene: Scene, bar: Int, x: Int, y: Int) -> Bool {
 }
 
 fn Scene.discover_work(edit self) {
-  claim @work.nodes == (old @work).nodes
+  claim @work.nodes == (old @work).nodes and @folders.size == (old @folders).size
+  claim every at, before in old @folders { is_one_tick_on(before, @folders[at], false) }
   claim every x: Int, y: Int {
     if is_filled(old self, x, y) { is_filled(self, x, y) or is_row_sliding(old self, y) }
   }

@@ -1,7 +1,7 @@
 // What each key does, and when the game ticks.
 import extra/term_ui as ui
 import extra/tui { Key }
-import ./game { Game, tick_time }
+import ./game { Game, is_undisturbed, tick_time }
 import ./window
 
 // This runs again after every key or timer, so it changes the state only inside a handler.
@@ -22,6 +22,11 @@ pub fn show(edit game: Game) {
 }
 
 fn handle_key(edit game: Game, key: Key) {
+  // Only R, and Enter at the ending, change a bar, a folder or the clock.
+  claim is_undisturbed(old game, game)
+    or key is :char('r' | 'R')
+    or (key is :enter and (old game).mode is :escaped)
+
   match if key is :char(letter) { Key.char(letter.lower_ascii()) } else { key } {
     :left | :char('a') => game.press(:left)
     :right | :char('d') => game.press(:right)
