@@ -1,6 +1,6 @@
 // A run through the stages, against the clock.
 import ./player { Move }
-import ./scene { Scene, shrinks_only_after_warning, stands_only_on_floor }
+import ./scene { Scene, is_in_open_door, shrinks_only_after_warning, stands_only_on_floor }
 import ./stage { Stage }
 import ./stages
 
@@ -16,6 +16,8 @@ pub type Game {
   pub readonly ticks: Size = 0,
   // The quickest escape since the program started.
   pub readonly best_ticks: Size? = none,
+  // The time of every run that has reached the exit.
+  escapes: ProofOnly<List<Size>> = proof_only([]),
 } where stage_index < stages.all.size
   claim stands_only_on_floor(@scene)
   // **No floor goes without warning,** until a roll back, the next stage or the next run.
@@ -23,6 +25,26 @@ pub type Game {
     shrinks_only_after_warning(old @scene, @scene)
       or @stage_index == old @stage_index + 1
       or (old @mode is :escaped and @mode is :playing)
+  }
+
+  // Only a tick ends a stage or a run.
+  claim every method except [tick] {
+    old @mode is :escaped
+      or (@stage_index == old @stage_index and @ticks == old @ticks and @mode is not :escaped)
+  }
+
+  // The best time is the least of the finished runs, and each run is counted as it ends.
+  claim match @best_ticks {
+    none => @escapes.is_empty()
+    some(best) => @escapes.has(best) and every time in @escapes { best <= time }
+  }
+  claim every method {
+    @escapes
+      == if @mode is :escaped and old @mode is not :escaped {
+        old @escapes + [@ticks]
+      } else {
+        old @escapes
+      }
   }
 
 // Whether the bars, the folders and the clock are all just as they were.
@@ -34,7 +56,17 @@ pub spec fn is_undisturbed(before: Game, after: Game) -> Bool {
     and after.scene.folders == before.scene.folders
 }
 
-pub fn Game.new() -> Game { Game { scene: Scene.new(stages.all[0]) } }
+pub fn Game.new() -> Game {
+  claim result.mode is :title and result.ticks == 0 and result.best_ticks is none
+  claim result.stage_index == 0 and is_at_start_of_stage(result)
+
+  Game { scene: Scene.new(stages.all[0]) }
+}
+
+// Whether the bars, the folders, the door and the cursor are all as the stage lays them out.
+pub fn is_at_start_of_stage(game: Game) -> Bool {
+  game.scene == Scene.new(stages.all[game.stage_index])
+}
 
 pub fn Game.stage(self) -> read Stage { stages.all[@stage_index] }
 
@@ -43,9 +75,16 @@ pub fn Game.is_on_last_stage(self) -> Bool { @stage_index == stages.all.size - 1
 // Starts a run, or resumes one that's paused.
 pub fn Game.play(edit self) {
   claim if old @mode is not :escaped { self == Game { ..old self, mode: :playing } }
-  claim if old @mode is :escaped { @ticks == 0 and @stage_index == 0 }
+  claim if old @mode is :escaped {
+    @ticks == 0 and @stage_index == 0 and is_at_start_of_stage(self)
+  }
 
-  if @mode is :escaped { self = Game { ..Game.new(), best_ticks: @best_ticks } }
+  claim @mode is :playing
+
+  if @mode is :escaped {
+    self = Game { ..Game.new(), best_ticks: @best_ticks, escapes: @escapes }
+  }
+
   @mode = :playing
 }
 
@@ -64,7 +103,9 @@ pub fn Game.press(edit self, move: Move) {
 
 // Puts the stage back as it began.
 pub fn Game.roll_back(edit self) {
-  claim @ticks == old @ticks and @stage_index == old @stage_index
+  // **I can always get out.** All of the stage is restored, and the rest of the run is left alone.
+  claim self == Game { ..old self, scene: @scene }
+  claim if @mode is :playing { is_at_start_of_stage(self) } else { self == old self }
 
   if @mode is :playing { @scene = Scene.new(@stage()) }
 }
@@ -76,6 +117,17 @@ pub fn Game.tick(edit self) {
   // Nothing moves while the clock is stopped.
   claim if old @mode is not :playing { self == old self }
 
+  // A stage ends just when a tick leaves the cursor in a door that has no filled cell on top.
+  claim if old @mode is :playing {
+    if not is_in_open_door(ticked(old @scene)) {
+      @mode is :playing and @stage_index == old @stage_index and @scene == ticked(old @scene)
+    } else if old @stage_index + 1 < stages.all.size {
+      @mode is :playing and @stage_index == old @stage_index + 1 and is_at_start_of_stage(self)
+    } else {
+      @mode is :escaped and @stage_index == old @stage_index and @scene == ticked(old @scene)
+    }
+  }
+
   if @mode is not :playing { return }
   @ticks += 1
   @scene.tick()
@@ -84,10 +136,18 @@ pub fn Game.tick(edit self) {
   if @is_on_last_stage() {
     @mode = :escaped
     @best_ticks = min(@ticks, @best_ticks else @ticks)
+    @escapes = proof_only(@escapes + [@ticks])
   } else {
     @stage_index += 1
     @scene = Scene.new(@stage())
   }
+}
+
+// Returns the scene after one tick, for claims, which can't edit it.
+fn ticked(scene: Scene) -> Scene {
+  var after = copy scene
+  after.tick()
+  after
 }
 
 // Returns a time as minutes, seconds and hundredths.

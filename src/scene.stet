@@ -150,7 +150,23 @@ spec fn is_counted(folders: [Folder], task: Int) -> Bool {
   }
 }
 
-pub fn Scene.is_door_shut(self) -> Bool { is_held_shut(@door, @floors()) }
+// Whether a filled cell lies on top of the door. The door's size is written out here, as it's
+// drawn.
+spec fn is_door_covered(scene: Scene) -> Bool {
+  any x in scene.door.x..scene.door.x + 6 { is_filled(scene, x, scene.door.y - 1) }
+}
+
+pub spec fn is_in_open_door(scene: Scene) -> Bool {
+  0 <= scene.player.x - scene.door.x < 6
+    and 0 <= scene.player.y - scene.door.y < 2
+    and not is_door_covered(scene)
+}
+
+pub fn Scene.is_door_shut(self) -> Bool {
+  claim result == is_door_covered(self)
+
+  is_held_shut(@door, @floors())
+}
 
 // Returns whether the door would stay shut even if every folder were opened. Stomps only lengthen
 // bars, so the stage then has to be rolled back.
@@ -167,6 +183,8 @@ fn is_held_shut(door: Door, floors: [Floor]) -> Bool {
 }
 
 pub fn Scene.is_through_door(self) -> Bool {
+  claim result == is_in_open_door(self)
+
   @door.covers(@player.x, @player.y) and not @is_door_shut()
 }
 

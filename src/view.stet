@@ -1,7 +1,7 @@
 // What each key does, and when the game ticks.
 import extra/term_ui as ui
 import extra/tui { Key }
-import ./game { Game, is_undisturbed, tick_time }
+import ./game { Game, is_at_start_of_stage, is_undisturbed, tick_time }
 import ./window
 
 // This runs again after every key or timer, so it changes the state only inside a handler.
@@ -26,6 +26,8 @@ fn handle_key(edit game: Game, key: Key) {
   claim is_undisturbed(old game, game)
     or key is :char('r' | 'R')
     or (key is :enter and (old game).mode is :escaped)
+  claim if key is :char('r' | 'R') and game.mode is :playing { is_at_start_of_stage(game) }
+  claim game.best_ticks == (old game).best_ticks
 
   match if key is :char(letter) { Key.char(letter.lower_ascii()) } else { key } {
     :left | :char('a') => game.press(:left)
