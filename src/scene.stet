@@ -1,8 +1,10 @@
 // One stage while it's being played: its bars, its folders, its door and the cursor.
+part proofs/scene
+
 import ./folder { Folder, is_one_tick_on, warning_ticks }
 import ./player { Floor, Move, Player, field_rows, gives_way, has_floor, ticks_aloft }
 import ./stage { Bar, Door, Icon, Stage, Track, door_width }
-import ./work { Node, Work, is_part_of, only_finishes }
+import ./work { Node, Work, is_part_of, only_finishes, units_for }
 
 // A bar has the same index in `tracks` as in `work`. Its length isn't stored anywhere.
 pub type Scene {
@@ -17,6 +19,10 @@ pub type Scene {
   claim @player.y < field_rows and @start.1 + 1 < field_rows
   // **No floor goes without warning.** A bar shrinks only after a folder has flashed it in full.
   claim every pub method { shrinks_only_after_warning(old self, self) }
+  // The player is told to roll back only when no play could open the door again.
+  claim every pub method {
+    if is_covered_for_good(old self) { is_covered_for_good(self) }
+  }
   // **What I see is what I stand on,** whatever a slide or a stomp has done to the bars.
   claim every pub method {
     if stands_only_on_floor(old self) { stands_only_on_floor(self) }
@@ -32,7 +38,11 @@ pub spec fn is_filled(scene: Scene, x: Int, y: Int) -> Bool {
 // How many cells of a bar are filled. This is the spec's rule, which `Count.length` has to meet.
 pub spec fn length_of(scene: Scene, bar: Int) -> Int {
   count = scene.work.counts.get(bar) else return 0
-  if count.known == 0 { 0 } else { count.done * scene.tracks[bar].width / count.known }
+  share(count.done, count.known, scene.tracks[bar].width)
+}
+
+spec fn share(done: Int, known: Int, width: Int) -> Int {
+  if known == 0 { 0 } else { done * width / known }
 }
 
 // Whether the layout is the same, and each bar is at least as long unless a folder had warned of
@@ -113,10 +123,35 @@ pub fn Scene.floors_after_slide(self) -> List<Floor> {
 }
 
 fn Scene.floors_after_emptying(self, is_emptied: fn(Folder) -> Bool) -> List<Floor> {
+  claim result.size == @tracks.size
+  claim every bar, track in @tracks {
+    result[bar].x == track.x
+      and result[bar].y == track.y
+      and result[bar].length == share(
+        @work.counts[bar].done,
+        @work.counts[bar].known + @folders.sum(folder => if is_emptied(folder) {
+          units_for(folder.hidden_work, @work.nodes, bar)
+        } else {
+          0
+        }),
+        track.width,
+      )
+  }
+
   var after = copy self
-  for folder in @folders {
-    if not is_emptied(folder) { continue }
-    for task in folder.hidden_work { after.work.add(task, done: 0, known: 1) }
+  for at, folder in @folders {
+    invariant after.work.nodes == @work.nodes
+    invariant every bar, count in @work.counts {
+      after.work.counts[bar].done == count.done
+        and after.work.counts[bar].known
+          == count.known + @folders[..at].sum(each => if is_emptied(each) {
+            units_for(each.hidden_work, @work.nodes, bar)
+          } else {
+            0
+          })
+    }
+
+    if is_emptied(folder) { after.work.discover(folder.hidden_work) }
   }
 
   after.floors()
@@ -170,7 +205,33 @@ pub fn Scene.is_door_shut(self) -> Bool {
 
 // Returns whether the door would stay shut even if every folder were opened. Stomps only lengthen
 // bars, so the stage then has to be rolled back.
-pub fn Scene.is_door_sealed(self) -> Bool { is_held_shut(@door, @floors_after_emptying(_ => true)) }
+pub fn Scene.is_door_sealed(self) -> Bool {
+  claim result == is_covered_for_good(self)
+  claim if result { is_door_covered(self) }
+
+  proof none_is_below_its_least(self)
+  is_held_shut(@door, @floors_after_emptying(_ => true))
+}
+
+spec fn is_covered_for_good(scene: Scene) -> Bool {
+  any x in scene.door.x..scene.door.x + 6 {
+    any bar, track in scene.tracks {
+      track.y == scene.door.y - 1 and track.x <= x < track.x + least_length(scene, bar)
+    }
+  }
+}
+
+// How long a bar would be if every folder were emptied, and nothing more were stomped.
+spec fn least_length(scene: Scene, bar: Int) -> Int {
+  count = scene.work.counts.get(bar) else return 0
+  share(count.done, total_work(scene, bar), scene.tracks[bar].width)
+}
+
+// A bar's known work, and what the folders still hold for it.
+spec fn total_work(scene: Scene, bar: Int) -> Int {
+  count = scene.work.counts.get(bar) else return 0
+  count.known + scene.folders.sum(folder => units_for(folder.hidden_work, scene.work.nodes, bar))
+}
 
 fn is_held_shut(door: Door, floors: [Floor]) -> Bool {
   claim result == any x in door.x..door.x + door_width { has_floor(floors, x, door.y - 1) }
@@ -203,6 +264,9 @@ pub fn Scene.tick(edit self) {
   claim every at, before in old @folders {
     is_one_tick_on(before, @folders[at], is_on_icon(@player, before.icon))
   }
+
+  // Work moves from the folders to the bars, and none is made up or lost.
+  claim every bar in 0..@tracks.size { total_work(self, bar) == total_work(old self, bar) }
 
   // A stomp finishes all of the task that it hits, and no other work is ever done or undone.
   claim every bar, node in @work.nodes {
@@ -284,6 +348,7 @@ spec fn is_in_reach(scene: Scene, bar: Int, x: Int, y: Int) -> Bool {
 fn Scene.discover_work(edit self) {
   claim @work.nodes == (old @work).nodes and @folders.size == (old @folders).size
   claim every at, before in old @folders { is_one_tick_on(before, @folders[at], false) }
+  claim every bar in 0..@tracks.size { total_work(self, bar) == total_work(old self, bar) }
   claim every x: Int, y: Int {
     if is_filled(old self, x, y) { is_filled(self, x, y) or is_row_sliding(old self, y) }
   }

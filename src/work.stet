@@ -151,6 +151,30 @@ pub fn Work.add(edit self, task: Size, done: Size, known: Size) {
   }
 }
 
+// How many of these units of work count toward a bar. Each unit is the task that it belongs to.
+pub spec fn units_for(units: [Size], nodes: [Node], bar: Int) -> Int {
+  units.count(task => is_part_of(nodes, task, bar))
+}
+
+// Adds a unit of known work to each of these tasks.
+pub fn Work.discover(edit self, units: [Size]) {
+  claim @nodes == old @nodes
+  claim every bar, count in old @counts {
+    @counts[bar].done == count.done
+      and @counts[bar].known == count.known + units_for(units, @nodes, bar)
+  }
+
+  for at, task in units {
+    invariant @nodes == old @nodes
+    invariant every bar, count in old @counts {
+      @counts[bar].done == count.done
+        and @counts[bar].known == count.known + units_for(units[..at], @nodes, bar)
+    }
+
+    @add(task, done: 0, known: 1)
+  }
+}
+
 // Whether the only change is that some work has been finished. It doesn't say which, or how much.
 pub spec fn only_finishes(before: Work, after: Work) -> Bool {
   after.nodes == before.nodes and every bar, count in before.counts {
