@@ -1,5 +1,5 @@
 // One stage while it's being played: its bars, its folders, its door and the cursor.
-part proofs/scene
+part scene_terms, proofs/scene
 
 import ./folder { Folder, is_one_tick_on, warning_ticks }
 import ./player { Floor, Move, Player, field_rows, gives_way, has_floor, ticks_aloft }
@@ -27,38 +27,6 @@ pub type Scene {
   claim every pub method {
     if stands_only_on_floor(old self) { stands_only_on_floor(self) }
   }
-
-// Whether a bar fills this cell, by its counts as they are now.
-pub spec fn is_filled(scene: Scene, x: Int, y: Int) -> Bool {
-  any bar, track in scene.tracks {
-    track.y == y and track.x <= x < track.x + length_of(scene, bar)
-  }
-}
-
-// How many cells of a bar are filled. This is the spec's rule, which `Count.length` has to meet.
-pub spec fn length_of(scene: Scene, bar: Int) -> Int {
-  count = scene.work.counts.get(bar) else return 0
-  share(count.done, count.known, scene.tracks[bar].width)
-}
-
-spec fn share(done: Int, known: Int, width: Int) -> Int {
-  if known == 0 { 0 } else { done * width / known }
-}
-
-// Whether the layout is the same, and each bar is at least as long unless a folder had warned of
-// it.
-pub spec fn shrinks_only_after_warning(before: Scene, after: Scene) -> Bool {
-  after.tracks == before.tracks
-    and after.door == before.door
-    and every bar in 0..before.tracks.size {
-      length_of(after, bar) >= length_of(before, bar)
-        or any folder in before.folders { has_warned_of(folder, before.work.nodes, bar) }
-    }
-}
-
-pub spec fn stands_only_on_floor(scene: Scene) -> Bool {
-  if scene.player.motion is :standing { is_filled(scene, scene.player.x, scene.player.y + 1) }
-}
 
 pub fn Scene.new(stage: Stage) -> Scene {
   claim stands_only_on_floor(result)
@@ -164,37 +132,11 @@ pub fn Scene.is_flashing(self, folder: Folder, bar: Size) -> Bool {
   folder.is_touched() and folder.hidden_work.any(task => @work.counts_toward(task, bar))
 }
 
-spec fn has_work_for(folder: Folder, nodes: [Node], bar: Int) -> Bool {
-  any task in folder.hidden_work { is_part_of(nodes, task, bar) }
-}
-
-spec fn has_warned_of(folder: Folder, nodes: [Node], bar: Int) -> Bool {
-  folder.ticks_warned is some(ticks) and ticks >= warning_ticks and has_work_for(folder, nodes, bar)
-}
-
 // A task has no track until all of its work is known, so that a stomp finishes it for good.
 pub fn Scene.is_revealed(self, bar: Size) -> Bool {
   claim result == is_counted(@folders, bar)
 
   not @folders.any(folder => folder.hidden_work.has(bar))
-}
-
-spec fn is_counted(folders: [Folder], task: Int) -> Bool {
-  every folder in folders {
-    every unit in folder.hidden_work { unit != task }
-  }
-}
-
-// Whether a filled cell lies on top of the door. The door's size is written out here, as it's
-// drawn.
-spec fn is_door_covered(scene: Scene) -> Bool {
-  any x in scene.door.x..scene.door.x + 6 { is_filled(scene, x, scene.door.y - 1) }
-}
-
-pub spec fn is_in_open_door(scene: Scene) -> Bool {
-  0 <= scene.player.x - scene.door.x < 6
-    and 0 <= scene.player.y - scene.door.y < 2
-    and not is_door_covered(scene)
 }
 
 pub fn Scene.is_door_shut(self) -> Bool {
@@ -211,26 +153,6 @@ pub fn Scene.is_door_sealed(self) -> Bool {
 
   proof none_is_below_its_least(self)
   is_held_shut(@door, @floors_after_emptying(_ => true))
-}
-
-spec fn is_covered_for_good(scene: Scene) -> Bool {
-  any x in scene.door.x..scene.door.x + 6 {
-    any bar, track in scene.tracks {
-      track.y == scene.door.y - 1 and track.x <= x < track.x + least_length(scene, bar)
-    }
-  }
-}
-
-// How long a bar would be if every folder were emptied, and nothing more were stomped.
-spec fn least_length(scene: Scene, bar: Int) -> Int {
-  count = scene.work.counts.get(bar) else return 0
-  share(count.done, total_work(scene, bar), scene.tracks[bar].width)
-}
-
-// A bar's known work, and what the folders still hold for it.
-spec fn total_work(scene: Scene, bar: Int) -> Int {
-  count = scene.work.counts.get(bar) else return 0
-  count.known + scene.folders.sum(folder => units_for(folder.hidden_work, scene.work.nodes, bar))
 }
 
 fn is_held_shut(door: Door, floors: [Floor]) -> Bool {
@@ -288,8 +210,7 @@ pub fn Scene.tick(edit self) {
       and (not is_filled(old self, @player.x, @player.y) or is_row_sliding(old self, @player.y))
   }
 
-  // With no filled cell below it, the cursor is on its way down. From the last row, it starts
-  // again.
+  // With no filled cell below it, the cursor is on its way down, or is leaving the last row.
   claim (old @player).y == field_rows - 1
     or is_filled(self, @player.x, (old @player).y + 1)
     or @player.motion is :standing
@@ -298,10 +219,6 @@ pub fn Scene.tick(edit self) {
   @discover_work()
   @move_player()
   touch_folders(edit @folders, @player)
-}
-
-spec fn is_on_icon(cursor: Player, icon: Icon) -> Bool {
-  cursor.y == icon.y and 0 <= cursor.x - icon.x < 3
 }
 
 fn touch_folders(edit folders: List<Folder>, cursor: Player) {
@@ -320,29 +237,6 @@ fn touch_folders(edit folders: List<Folder>, cursor: Player) {
   for edit folder in folders {
     if folder.icon.covers(cursor.x, cursor.y) { folder.touch() }
   }
-}
-
-spec fn is_row_sliding(scene: Scene, y: Int) -> Bool {
-  any bar, track in scene.tracks {
-    track.y == y and any folder in scene.folders { has_warned_of(folder, scene.work.nodes, bar) }
-  }
-}
-
-// Whether a stomp hit this task, in a tick that the cursor began as `before`. It hits the track
-// right below it, and if it drops a row, the one that's below it then.
-spec fn is_stomped(before: Player, after: Scene, task: Int) -> Bool {
-  before.motion is :stomping
-    and (is_in_reach(after, task, before.x, before.y)
-      or (after.player.y != before.y and is_in_reach(after, task, before.x, before.y + 1)))
-}
-
-// Whether this bar is a task whose track is showing, right below this cell.
-spec fn is_in_reach(scene: Scene, bar: Int, x: Int, y: Int) -> Bool {
-  0 <= bar < scene.tracks.size
-    and scene.work.nodes[bar].is_task
-    and is_counted(scene.folders, bar)
-    and scene.tracks[bar].y == y + 1
-    and scene.tracks[bar].x <= x < scene.tracks[bar].x + scene.tracks[bar].width
 }
 
 fn Scene.discover_work(edit self) {
