@@ -4,7 +4,6 @@ import system { FakeEnv, FakeLog, FakeStdin, FakeStdout }
 import unix { FakeTerminal }
 import ./game { tick_time }
 import ./pilot
-import ./player { Move }
 
 with Env = FakeEnv.new(),
   Log = FakeLog.new(),
@@ -40,13 +39,6 @@ test "it says so if there's no terminal" {
   expect main() == 1 and Log.lines.any(line => line.contains("can't use the terminal"))
 }
 
-table letter_for(move: Move) -> Str {
-  :left  => "a"
-  :right => "d"
-  :jump  => "w"
-  :stomp => "s"
-}
-
 test "the whole game can be won from the keyboard, and the time is printed" {
   set_time_limit(120s)
   run_as_written()  // A key that came late would miss its jump.
@@ -54,7 +46,7 @@ test "the whole game can be won from the keyboard, and the time is printed" {
   keys = pilot.game_keys()
   for tick, key in keys {
     if key is some(move) {
-      Stdin.after(1s + tick_time * tick + tick_time / 2, letter_for(move))
+      Stdin.after(1s + tick_time * tick + tick_time / 2, pilot.letter_for(move))
     }
   }
 

@@ -80,3 +80,10 @@ pub fn stage_keys(index: Size) -> List<Move?> {
 }
 
 pub fn game_keys() -> List<Move?> { List.filled_by(stages.all.size, stage_keys).join([]) }
+
+pub table letter_for(move: Move) -> Str {
+  :left  => "a"
+  :right => "d"
+  :jump  => "w"
+  :stomp => "s"
+}

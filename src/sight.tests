@@ -1,0 +1,34 @@
+// What a player sees on the terminal: the window's cells, found by its border.
+import extra/tui { Frame }
+
+data Cell { glyph: Char, is_reversed: Bool }
+
+// Cells are counted from the field's top left, so the border is at -1.
+pub type Sight { rows: List<List<Cell>>, left: Int, top: Int }
+
+pub fn Sight.new(screen: Frame) -> Sight {
+  rows = screen.runs().map(row => row.flat_map(run => {
+    run.text.char_list().map(glyph => Cell { glyph, is_reversed: run.style.reverse })
+  }))
+
+  top = rows.find_where(row => row.any(cell => cell.glyph == '┌')) else panic("there's no window")
+  left = rows[top].find_where(cell => cell.glyph == '┌') else panic("there's no window")
+  Sight { rows, left: left + 1, top: top + 1 }
+}
+
+fn Sight.cell(self, x: Int, y: Int) -> Cell { @rows[@top + y][@left + x] }
+
+pub fn Sight.glyph(self, x: Int, y: Int) -> Char { @cell(x, y).glyph }
+
+pub fn Sight.is_filled(self, x: Int, y: Int) -> Bool { @glyph(x, y) is '█' | '▓' }
+
+pub fn Sight.is_reversed(self, x: Int, y: Int) -> Bool { @cell(x, y).is_reversed }
+
+pub fn Sight.text(self, x: Int, y: Int, width: Int) -> Text {
+  var text = ""
+  for column in x..x + width { text.push_char(@glyph(column, y)) }
+  text
+}
+
+// Returns one row of the window, with its border.
+pub fn Sight.line(self, y: Int) -> Text { @text(-1, y, 80) }

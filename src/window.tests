@@ -1,0 +1,220 @@
+// Plays from the keyboard, and checks the rules against the whole window after every tick. What it
+// expects comes from the stage's layout and each task's counts, by sums and divisions of its own.
+import extra/term_ui as ui
+import ./game { tick_time }
+import ./pilot
+import ./player { Move }
+import ./scene { Scene }
+import ./sight { Sight }
+import ./stage { Bar, Track }
+import ./view
+import ./walkthrough
+
+// A task as it's laid out. `folder` is where its work is hidden, if it is.
+data Task { bar: Size, done: Size, units: Size, folder: Text? }
+
+// A bar as it's laid out, with all of the tasks that it totals.
+data Plan { track: Track, is_task: Bool, tasks: List<Task> }
+
+// Returns the plans of this bar and those beneath it, which are numbered from `first`.
+fn plans_of(bar: Bar, first: Size = 0) -> List<Plan> {
+  match bar {
+    :task(track, done, units) => [
+      Plan { track, is_task: true, tasks: [Task { bar: first, done, units, folder: none }] },
+    ]
+    :hidden(track, units, folder) => [
+      Plan { track, is_task: true, tasks: [Task { bar: first, done: 0, units, folder }] },
+    ]
+    :parent(track, children) => {
+      var plans: List<Plan> = [Plan { track, is_task: false, tasks: [] }]
+      for child in children {
+        below = plans_of(child, first + plans.size)
+        plans[0].tasks.extend(below[0].tasks)
+        plans.append(below)
+      }
+
+      plans
+    }
+  }
+}
+
+fn Plan.done(self, scene: Scene) -> Int { @tasks.sum(task => scene.work.counts[task.bar].done) }
+
+fn Plan.known(self, scene: Scene) -> Int { @tasks.sum(task => scene.work.counts[task.bar].known) }
+
+// The work that will be known once the folders that have been touched are empty.
+fn Plan.announced(self, scene: Scene) -> Int {
+  @tasks
+    .filter(task => {
+      task.folder is none
+        or scene.folders.any(each => each.is_touched() and task.folder == each.icon.name)
+    })
+    .sum(task => task.units)
+}
+
+// How many cells are filled if this much work is known.
+fn Plan.cells(self, scene: Scene, known: Int) -> Int {
+  if known == 0 { 0 } else { @done(scene) * @track.width / known }
+}
+
+fn Plan.length(self, scene: Scene) -> Int { @cells(scene, @known(scene)) }
+
+// Returns whether the window has this text here, apart from a cell that the cursor is in.
+fn shows(sight: Sight, scene: Scene, x: Int, y: Int, text: Str) -> Bool {
+  for at, glyph in text.char_list() {
+    is_hidden = (x + at, y) == (scene.player.x, scene.player.y)
+    if not is_hidden and sight.glyph(x + at, y) != glyph { return false }
+  }
+
+  true
+}
+
+fn is_lit(sight: Sight, plan: Plan) -> Bool {
+  // The cursor can hide one of these cells, but not both.
+  (x, y) = (plan.track.x, plan.track.y + 1)
+  sight.is_reversed(x, y) or sight.is_reversed(x + 1, y)
+}
+
+fn check_bar(sight: Sight, scene: Scene, plan: Plan) {
+  (track, done, known) = (plan.track, plan.done(scene), plan.known(scene))
+  if known == 0 {
+    expect shows(sight, scene, track.x, track.y, " ".repeat(track.width))
+    expect shows(sight, scene, track.x, track.y + 1, " ".repeat(track.name.size))
+    return
+  }
+
+  label = "{track.name} {done}/{known}"
+  mark = if done == known { "✓" } else { "▼" }
+  caption = if plan.is_task { "{mark} {label} " } else { "{label} {done * 100 / known}% " }
+  expect shows(sight, scene, track.x, track.y + 1, caption)
+
+  // The cells that a folder is about to take are marked, and no bar flashes for nothing.
+  (length, kept) = (plan.length(scene), plan.cells(scene, plan.announced(scene)))
+  expect shows(sight, scene, track.x, track.y, "█".repeat(kept) + "▓".repeat(length - kept))
+  expect known < plan.announced(scene) or not is_lit(sight, plan)
+
+  // A task has a track just when it can be stomped.
+  has_track = not plan.is_task or known == plan.tasks[0].units
+  for x in track.x + length..track.x + track.width {
+    if (x, track.y) == (scene.player.x, scene.player.y) { continue }
+    expect (sight.glyph(x, track.y) is '░' | '▒') == has_track
+  }
+}
+
+// The bars have been checked, so any filled cell beyond their total would be a false floor.
+fn check_floors(sight: Sight, scene: Scene, plans: [Plan]) {
+  (x, y) = (scene.player.x, scene.player.y)
+  var seen = 0, cursors = 0
+  for row in 0..field_rows {
+    for column in 0..field_columns {
+      if sight.is_filled(column, row) { seen += 1 }
+      if sight.glyph(column, row) == '▮' { cursors += 1 }
+    }
+  }
+
+  hidden = plans.count(plan => plan.track.y == y and 0 <= x - plan.track.x < plan.length(scene))
+  expect seen + hidden == plans.sum(plan => plan.length(scene))
+
+  is_stomping = scene.player.motion is :stomping
+  expect (sight.glyph(x, y), cursors) == if is_stomping { ('▼', 0) } else { ('▮', 1) }
+  if scene.player.motion is :standing { expect sight.is_filled(x, y + 1) }
+}
+
+fn check_border(sight: Sight, game: Game, ticks: Int) {
+  hundredths = ticks * 7
+  clock =
+    "{hundredths / 6000}:{(hundredths / 100 % 60).zero_pad(2)}.{(hundredths % 100).zero_pad(2)}"
+  expect sight.line(-1).ends_with(" {clock} ─┐")
+  expect sight.line(-1).contains(" Step {game.stage_index + 1} of 6: {game.stage().title} ")
+}
+
+// A player at a terminal, who checks the window after every tick.
+type Watcher {
+  game: Game,
+  session: ui.Session,
+  ticks: Int = 0,
+  // For each tick since the stage began or was rolled back, a reading of each bar.
+  history: List<List<Reading>> = [],
+}
+
+data Reading { length: Int, is_lit: Bool }
+
+// Starts a run, and follows the walkthroughs up to this stage without looking.
+fn Watcher.new(stage_index: Size, size: (Int, Int) = (80, 24)) -> Watcher {
+  var game = Game.new()
+  game.play()
+  keys = List.filled_by(stage_index, pilot.stage_keys).join([])
+  for key in keys {
+    if key is some(move) { game.press(move) }
+    game.tick()
+  }
+
+  var watcher = Watcher { game, session: ui.Session.new(size), ticks: keys.size }
+  watcher.check()
+  watcher
+}
+
+fn Watcher.look(edit self) -> Sight {
+  Sight.new(@session.render((edit provider) => with ui.View = edit provider {
+    view.show(edit @game)
+  }))
+}
+
+fn Watcher.check(edit self) {
+  sight = @look()
+  check_border(sight, @game, @ticks)
+  if @game.mode is :escaped { return }
+
+  (scene, plans) = (@game.scene, plans_of(@game.stage().root))
+  for plan in plans { check_bar(sight, scene, plan) }
+  check_floors(sight, scene, plans)
+
+  // A bar that shrinks was lit a second ago, and has been for at least half of the time since.
+  readings = plans.map(plan => Reading { length: plan.length(scene), is_lit: is_lit(sight, plan) })
+  for bar, now in readings {
+    if @history.last() is some(before) and now.length < before[bar].length {
+      expect @history.size >= 18 and @history.last_items(18)[..4].any(past => past[bar].is_lit)
+      expect @history.last_items(18).count(past => past[bar].is_lit) >= 9
+    }
+  }
+
+  @history.push(readings)
+}
+
+// Types each key, if there is one, and lets a tick pass. It stops at the exit.
+fn Watcher.play(edit self, keys: [Move?]) {
+  for key in keys {
+    if @game.mode is :escaped { return }
+    stage_index = @game.stage_index
+    if key is some(move) {
+      @session.send_keys(pilot.letter_for(move))
+      _ = @look()
+    }
+
+    @session.advance(tick_time)
+    @ticks += 1
+    _ = @look()
+    if @game.stage_index != stage_index { @history.clear() }
+    @check()
+  }
+}
+
+fn keys_for(stage_index: Size, route: Str) -> List<Move?> {
+  var scene = Scene.new(stages.all[stage_index])
+  pilot.follow(edit scene, pilot.parse(route))
+}
+
+test "the window keeps the rules through each walkthrough" {
+  set_time_limit(120s)
+  index = each(0..stages.all.size)
+  var watcher = Watcher.new(index)
+  watcher.play(pilot.stage_keys(index))
+  expect watcher.game.stage_index == index + 1 or watcher.game.mode is :escaped
+}
+
+test "the window keeps the rules on a large terminal, when several folders open together" {
+  set_time_limit(120s)
+  var watcher = Watcher.new(3, size: (91, 29))
+  watcher.play(keys_for(3, walkthrough.accepting_every_offer))
+  expect watcher.game.stage_index == 4
+}
