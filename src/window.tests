@@ -3,10 +3,10 @@
 import extra/term_ui as ui
 import ./game { tick_time }
 import ./pilot
-import ./player { Move }
+import ./player { Move, Player }
 import ./scene { Scene }
 import ./sight { Sight }
-import ./stage { Bar, Track }
+import ./stage { Bar, Door, Stage, Track }
 import ./view
 import ./walkthrough
 
@@ -120,6 +120,53 @@ fn check_floors(sight: Sight, scene: Scene, plans: [Plan]) {
   if scene.player.motion is :standing { expect sight.is_filled(x, y + 1) }
 }
 
+// Returns whether a bar of this length lies on top of the door.
+fn lies_on(door: Door, track: Track, length: Int) -> Bool {
+  track.y == door.y - 1 and max(track.x, door.x) < min(track.x + length, door.x + 6)
+}
+
+fn check_door(sight: Sight, game: Game, plans: [Plan]) {
+  (scene, door) = (game.scene, game.stage().door)
+  is_shut = plans.any(plan => lies_on(door, plan.track, plan.length(scene)))
+  sign = if is_shut { "SHUT" } else if game.stage_index == 5 { "EXIT" } else { "NEXT" }
+  expect shows(sight, scene, door.x, door.y, "╔════╗")
+  expect shows(sight, scene, door.x, door.y + 1, "║{sign}║")
+
+  // The cursor is only ever seen in a door that's shut.
+  expect is_shut or not (0 <= scene.player.x - door.x < 6 and 0 <= scene.player.y - door.y < 2)
+
+  is_sealed = plans.any(plan => {
+    lies_on(door, plan.track, plan.cells(scene, plan.tasks.sum(task => task.units)))
+  })
+
+  notice = "Too much is finished, and the door is sealed. Press R to roll back."
+  expect sight.line(field_rows).contains(" {if is_sealed { notice } else { game.stage().hint }} ")
+}
+
+fn check_folders(sight: Sight, scene: Scene) {
+  for folder in scene.folders {
+    expect shows(
+      sight,
+      scene,
+      folder.icon.x,
+      folder.icon.y,
+      if folder.is_touched() { "[-]" } else { "[+]" },
+    )
+  }
+}
+
+// Checks that the scene is as the stage lays it out.
+fn check_start(scene: Scene, layout: Stage) {
+  expect scene.player == Player.new(layout.start.0, layout.start.1)
+  expect scene.folders.map(folder => folder.icon) == layout.folders
+  expect scene.folders.all(folder => not folder.is_touched())
+  for task in plans_of(layout.root)[0].tasks {
+    count = scene.work.counts[task.bar]
+    expect (count.done, count.known)
+      == (task.done, if task.folder is none { task.units } else { 0 })
+  }
+}
+
 fn check_border(sight: Sight, game: Game, ticks: Int) {
   hundredths = ticks * 7
   clock =
@@ -168,6 +215,9 @@ fn Watcher.check(edit self) {
   (scene, plans) = (@game.scene, plans_of(@game.stage().root))
   for plan in plans { check_bar(sight, scene, plan) }
   check_floors(sight, scene, plans)
+  check_door(sight, @game, plans)
+  check_folders(sight, scene)
+  if @history.is_empty() { check_start(scene, @game.stage()) }
 
   // A bar that shrinks was lit a second ago, and has been for at least half of the time since.
   readings = plans.map(plan => Reading { length: plan.length(scene), is_lit: is_lit(sight, plan) })
@@ -199,6 +249,12 @@ fn Watcher.play(edit self, keys: [Move?]) {
   }
 }
 
+fn Watcher.roll_back(edit self) {
+  @session.send_keys("r")
+  @history.clear()
+  @check()
+}
+
 fn keys_for(stage_index: Size, route: Str) -> List<Move?> {
   var scene = Scene.new(stages.all[stage_index])
   pilot.follow(edit scene, pilot.parse(route))
@@ -217,4 +273,39 @@ test "the window keeps the rules on a large terminal, when several folders open 
   var watcher = Watcher.new(3, size: (91, 29))
   watcher.play(keys_for(3, walkthrough.accepting_every_offer))
   expect watcher.game.stage_index == 4
+}
+
+test "the door's sign and the notice follow the bars, and a sealed stage can be won after R" {
+  set_time_limit(120s)
+  var watcher = Watcher.new(4)
+  expect watcher.look().text(62, 7, 6) == "║SHUT║"
+
+  watcher.play(keys_for(4, "to 20, stop, wait 45"))
+  expect watcher.look().text(62, 7, 6) == "║NEXT║"
+
+  watcher.roll_back()
+  watcher.play(keys_for(4, walkthrough.finishing_every_dependency))
+  expect watcher.look().text(62, 7, 6) == "║SHUT║"
+  expect watcher.look().line(field_rows).contains("the door is sealed")
+
+  watcher.roll_back()
+  watcher.play(pilot.stage_keys(4))
+  expect watcher.game.stage_index == 5
+}
+
+type Ticks = Int where 0 <= it <= 12
+type Slip = press(Move, Ticks) | roll_back
+type Slips = List<Slip> where it.size <= 12
+
+test "the window keeps the rules when a player strays" (stage: u8, progress: u8, slips: Slips) {
+  set_time_limit(120s)
+  index = Int(stage) % stages.all.size
+  var watcher = Watcher.new(index)
+  watcher.play(pilot.stage_keys(index).first_items(progress))
+  for slip in slips {
+    match slip {
+      :press(move, ticks) => watcher.play([some(move)] + List.filled<Move?>(ticks, none))
+      :roll_back => watcher.roll_back()
+    }
+  }
 }
