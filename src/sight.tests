@@ -1,14 +1,15 @@
 // What a player sees on the terminal: the window's cells, found by its border.
-import extra/tui { Frame }
+import extra/tui { Color, Frame }
 
-data Cell { glyph: Char, is_reversed: Bool }
+data Cell { glyph: Char, color: Color, is_reversed: Bool }
 
 // Cells are counted from the field's top left, so the border is at -1.
 pub type Sight { rows: List<List<Cell>>, left: Int, top: Int }
 
 pub fn Sight.new(screen: Frame) -> Sight {
   rows = screen.runs().map(row => row.flat_map(run => {
-    run.text.char_list().map(glyph => Cell { glyph, is_reversed: run.style.reverse })
+    run.text.char_list()
+      .map(glyph => Cell { glyph, color: run.style.color, is_reversed: run.style.reverse })
   }))
 
   top = rows.find_where(row => row.any(cell => cell.glyph == '┌')) else panic("there's no window")
@@ -21,6 +22,9 @@ fn Sight.cell(self, x: Int, y: Int) -> Cell { @rows[@top + y][@left + x] }
 pub fn Sight.glyph(self, x: Int, y: Int) -> Char { @cell(x, y).glyph }
 
 pub fn Sight.is_filled(self, x: Int, y: Int) -> Bool { @glyph(x, y) is '█' | '▓' }
+
+// A floor that's lit is white, or bright red where it's about to go.
+pub fn Sight.is_bright(self, x: Int, y: Int) -> Bool { @cell(x, y).color is :numbered(231 | 203) }
 
 pub fn Sight.is_reversed(self, x: Int, y: Int) -> Bool { @cell(x, y).is_reversed }
 

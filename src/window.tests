@@ -93,6 +93,11 @@ fn check_bar(sight: Sight, scene: Scene, plan: Plan) {
   expect shows(sight, scene, track.x, track.y, "█".repeat(kept) + "▓".repeat(length - kept))
   expect known < plan.announced(scene) or not is_lit(sight, plan)
 
+  // The floor itself flashes, in time with its caption.
+  for x in track.x..track.x + length {
+    if sight.is_filled(x, track.y) { expect sight.is_bright(x, track.y) == is_lit(sight, plan) }
+  }
+
   // A task has a track just when it can be stomped.
   has_track = not plan.is_task or known == plan.tasks[0].units
   for x in track.x + length..track.x + track.width {
