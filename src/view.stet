@@ -26,7 +26,12 @@ fn handle_key(edit game: Game, key: Key) {
   claim is_undisturbed(old game, game)
     or key is :char('r' | 'R')
     or (key is :enter and (old game).mode is :escaped)
-  claim if key is :char('r' | 'R') and game.mode is :playing { is_at_start_of_stage(game) }
+  claim if key is :char('r' | 'R') {
+    game.ticks == (old game).ticks
+      and game.stage_index == (old game).stage_index
+      and if (old game).mode is :playing { is_at_start_of_stage(game) } else { game == old game }
+  }
+
   claim game.best_ticks == (old game).best_ticks
 
   match if key is :char(letter) { Key.char(letter.lower_ascii()) } else { key } {
