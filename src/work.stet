@@ -164,15 +164,7 @@ pub fn Work.discover(edit self, units: [Size]) {
       and @counts[bar].known == count.known + units_for(units, @nodes, bar)
   }
 
-  for at, task in units {
-    invariant @nodes == old @nodes
-    invariant every bar, count in old @counts {
-      @counts[bar].done == count.done
-        and @counts[bar].known == count.known + units_for(units[..at], @nodes, bar)
-    }
-
-    @add(task, done: 0, known: 1)
-  }
+  for task in units { @add(task, done: 0, known: 1) }
 }
 
 // Whether the only change is that some work has been finished. It doesn't say which, or how much.
