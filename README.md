@@ -32,20 +32,43 @@ but would fill if you stomped now. A parent has the same color as its own tasks.
 
 ## What's proved
 
-- A bar's floor is its finished work divided by its known work, rounded down to whole cells. It's
-  full only when all of its known work is done.
-- A parent's counts always equal the sums of its children's.
-- In a tick of play, a bar gets shorter only if a folder that holds work for it has been touched
-  and has counted out its whole warning. So a stomp never shortens one.
-- Given the floors, the cursor never sinks through one, and never stands on anything else.
-- The clock counts each tick of play and no other. Pausing and rolling back don't change it.
+These hold of the game's state, for any layout and any keys. The proofs stop short of the drawing.
+
+- **Bars.** A bar's floor is its finished work divided by its known work, rounded down to whole
+  cells. It's full only when all of its known work is done. A parent's counts always equal the sums
+  of its children's.
+- **Warnings.** Within a screen, a bar gets shorter only by a roll back, or once a folder that holds
+  work for it has counted out its whole warning. The count starts when the cursor touches the
+  folder, and goes up by one in each tick. No work is made up or lost as a folder empties.
+- **Keys and pauses.** No key changes a bar, a folder or the clock by itself, apart from R, and
+  Enter at the ending. A tick changes nothing unless the game is being played.
+- **Stomps.** A stomp finishes all of a task whose track is right below the cursor, filled or empty,
+  once its folder has given up all of its work. No other task is finished, and a tick undoes none.
+- **Floors.** The cursor stands only on a filled cell, by the counts as they are after any slide or
+  stomp. It drops a row at a time, and only into a cell that's empty at that moment. Above the last
+  row, a cursor with nothing below it is in a plain fall within 13 ticks.
+- **Doors.** A screen ends just when a tick leaves the cursor in a door with no filled cell on top.
+  The next screen then begins, or after the last one, the run ends.
+- **Sealed doors.** A door counts as sealed just when a bar would cover it even with every folder
+  emptied. It's then shut, and stays so until a roll back.
+- **Rolling back.** During play, R puts the bars, the folders and the cursor back just as the screen
+  began, and leaves the clock alone.
+- **Times.** The clock starts each run at zero, and counts each tick of play and no other. The best
+  time is the least of the finished runs.
+
+The proofs are about calls that return, so they don't rule out a panic.
 
 ## What's only tested
 
-- That the screen shows those counts, lengths and warnings, and that the cursor stands on the cells
-  that are drawn. The tests read this off the screen after every tick, in scripted and random play.
+- That the window shows all of that: the counts, the lengths, the flashing, the cursor, the door's
+  sign, the sealed notice and the clock. The tests type keys and read the whole window after every
+  tick, in scripted and random play.
+- That a screen begins with the counts, folders and cursor that its layout gives.
 - That each screen can be finished, and can't be finished before its bars have changed. One test
   wins the whole game from the keyboard.
-- Which task a stomp hits, when a door lets you through, the shape of a jump, and the keys.
+- That a tick takes 70 ms and a warning 18 ticks, and how a time is written.
+- Running, the shape of a jump, the return to the start after a fall, and which key moves, pauses
+  or quits.
 
-That a bar never has more work finished than known is checked at run time.
+That a bar never has more work finished than known is checked at run time, and so is that a layout
+starts the cursor above the last row.
