@@ -84,3 +84,12 @@ pub const second_try_at_the_exit = """
   jump, wait 4, stomp
   jump, land, to 58, jump, land
   """
+
+// The last stomp drops through "Newsletter", nine ticks after the cursor touched "Survey".
+pub const dropping_from_the_survey = """
+  to 23, jump, to 40, jump, to 57, jump, to 60, stomp
+  to 59, jump, to 56, stomp
+  to 55, jump, to 52, stomp
+  to 50, jump, to 21, jump, to 18, stomp
+  to 20, jump, to 43, stomp
+  """

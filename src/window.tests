@@ -280,6 +280,18 @@ test "the window keeps the rules on a large terminal, when several folders open 
   expect watcher.game.stage_index == 4
 }
 
+test "a bar blinks for a folder, though another is already at work on it" {
+  set_time_limit(120s)
+  var watcher = Watcher.new(3)
+  watcher.play(keys_for(3, walkthrough.dropping_from_the_survey))
+  expect watcher.game.scene.folders[2].ticks_warned == 7
+  expect watcher.game.scene.folders[4].ticks_warned == 16
+
+  watcher.play(List.filled<Move?>(10, none))
+  top_bar = watcher.history.last_items(18).map(past => if past[0].is_lit { "#" } else { "." })
+  expect top_bar.join("").contains("...###...###")
+}
+
 test "the door's sign and the notice follow the bars, and a sealed stage can be won after R" {
   set_time_limit(120s)
   var watcher = Watcher.new(4)
