@@ -1,5 +1,6 @@
 import ./pilot { follow, parse }
 import ./player { Move, field_columns, field_rows }
+import ./stage { Bar, Icon, Stage, hidden, parent, task }
 import ./stages
 import ./walkthrough
 
@@ -138,4 +139,35 @@ test "a warning blinks" {
   }
 
   expect blinks == "###...###...###...##"
+}
+
+// A folder on the ground, this many columns after the one before.
+data Obstacle { gap: Gap, units: Units }
+type Gap = Int where 1 <= it <= 12
+type Units = Int where 1 <= it <= 24
+type Obstacles = List<Obstacle> where it.size <= 5
+
+// Each folder has a task of its own, and the top bar totals them all.
+fn stage_with(obstacles: [Obstacle]) -> Stage {
+  var folders = List<Icon>(), x = 3
+  var tasks: List<Bar> = [task("ground", (0, 20), 78, done: 9, of: 9)]
+  for at, obstacle in obstacles {
+    x += obstacle.gap
+    folders.push(Icon { name: "{at}", x, y: 19 })
+    tasks.push(hidden("task", (15 * at, 11), 14, units: obstacle.units, folder: "{at}"))
+  }
+
+  Stage { ..stages.all[0], start: (3, 19), folders, root: parent("all", (0, 5), 78, tasks) }
+}
+
+test "a bar blinks all through each warning, whatever other folders do" (obstacles: Obstacles) {
+  var scene = Scene.new(stage_with(obstacles)), blinks = ""
+  scene.press(:right)
+  for _ in 0..80 {
+    scene.tick()
+    blinks.add(if read_bar(cells_of(scene), 0, 5, 78).is_lit { "#" } else { "." })
+    if scene.folders.any(folder => folder.ticks_warned == 17) {
+      expect blinks.last_bytes(18).contains("...###...###")
+    }
+  }
 }
