@@ -20,6 +20,8 @@
 ## Other rules
 - A folder opens once. Its warning lasts 18 ticks of 70 ms, and then it adds one unit of known work
   in each tick. Every bar that totals its tasks flashes, even one that rounding leaves as long.
+- Warnings blink in time with the clock, three ticks lit and three dark. A bar stays lit while it
+  slides, unless another folder is warning of it. Without color, only its caption blinks.
 - A task from a folder starts with nothing done. It has no track, and can't be stomped, until all
   of its work has been counted. A bar with no known work isn't drawn.
 - Only a task can be stomped, and never a parent.

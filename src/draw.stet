@@ -30,22 +30,23 @@ pub fn clear(edit frame: Frame) {
   for row in 0..frame.rows { frame.put(0, row, " ".repeat(frame.columns), ink(white)) }
 }
 
-pub fn field(edit frame: Frame, scene: Scene, door_sign: Str) {
+// `ticks` is the clock, which warnings blink in time with.
+pub fn field(edit frame: Frame, scene: Scene, ticks: Size, door_sign: Str) {
   clear(edit frame)
-  bars(edit frame, scene)
+  bars(edit frame, scene, ticks)
   for folder in scene.folders { icon(edit frame, folder) }
   door(edit frame, scene.door, door_sign, scene.is_door_shut())
   cursor(edit frame, scene.player)
 }
 
-fn bars(edit frame: Frame, scene: Scene) {
+fn bars(edit frame: Frame, scene: Scene, ticks: Size) {
   after_stomp = scene.floors_after_stomp()
   after_slide = scene.floors_after_slide()
   for bar, floor in scene.floors() {
     if scene.work.counts[bar].known == 0 { continue }
     track = scene.tracks[bar]
     family = family_of(scene, bar)
-    is_lit = is_flash_lit(scene, bar)
+    is_lit = is_flash_lit(scene, bar, ticks)
     style = ink(if is_lit { white } else { family.filled })
     frame.put(track.x, track.y + 1, caption(scene, bar), Style { ..style, reverse: is_lit })
     if not scene.is_revealed(bar) { continue }
@@ -58,11 +59,14 @@ fn bars(edit frame: Frame, scene: Scene) {
   }
 }
 
-// A warning blinks fewer than three times a second, and stays lit while the bar slides.
-fn is_flash_lit(scene: Scene, bar: Size) -> Bool {
-  scene.folders.any(folder => {
-    scene.is_flashing(folder, bar) and folder.ticks_warned is some(ticks) and ticks / 3 % 2 == 0
-  })
+// A bar blinks while any folder warns of it, and otherwise stays lit while it slides. All warnings
+// share one beat, of fewer than three blinks a second, so that none can fill in another's gaps.
+fn is_flash_lit(scene: Scene, bar: Size, ticks: Size) -> Bool {
+  if scene.folders.any(folder => folder.is_warning() and scene.is_flashing(folder, bar)) {
+    return ticks / 3 % 2 == 0
+  }
+
+  scene.folders.any(folder => scene.is_flashing(folder, bar))
 }
 
 fn family_of(scene: Scene, bar: Size) -> Family {

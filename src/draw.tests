@@ -6,7 +6,7 @@ import ./walkthrough
 
 fn picture(scene: Scene) -> Text {
   var frame = Frame.new((field_columns, field_rows))
-  field(edit frame, scene, "NEXT")
+  field(edit frame, scene, ticks: 0, door_sign: "NEXT")
   frame.text()
 }
 
@@ -41,10 +41,10 @@ data Reading { done: Int = 0, known: Int = 0, filled: Int = 0, is_lit: Bool = fa
 
 data Cell { glyph: Char, is_reversed: Bool }
 
-fn cells_of(scene: Scene) -> List<List<Cell>> {
+fn cells_of(scene: Scene, ticks: Size) -> List<List<Cell>> {
   var frame = Frame.new((field_columns, field_rows))
   clear(edit frame)
-  bars(edit frame, scene)
+  bars(edit frame, scene, ticks)
   frame.runs().map(row => row.flat_map(run => {
     run.text.char_list().map(glyph => Cell { glyph, is_reversed: run.style.reverse })
   }))
@@ -74,7 +74,7 @@ fn watch(stage_index: Size, keys: [Move?]) {
   for key in keys {
     if key is some(move) { scene.press(move) }
     scene.tick()
-    cells = cells_of(scene)
+    cells = cells_of(scene, ticks: history.size)
     readings = scene.tracks.map(track => read_bar(cells, track.x, track.y, track.width))
     if scene.player.motion is :standing {
       expect is_filled(cells[scene.player.y + 1][scene.player.x])
@@ -133,8 +133,8 @@ test "the screen keeps the rules when a player strays" (stage: u8, progress: u8,
 test "a warning blinks" {
   var scene = Scene.new(stages.all[4]), blinks = ""
   _ = follow(edit scene, parse("to 20"))
-  for _ in 0..20 {
-    blinks.add(if read_bar(cells_of(scene), 2, 5, 74).is_lit { "#" } else { "." })
+  for ticks in 0..20 {
+    blinks.add(if read_bar(cells_of(scene, ticks), 2, 5, 74).is_lit { "#" } else { "." })
     scene.tick()
   }
 
@@ -163,9 +163,9 @@ fn stage_with(obstacles: [Obstacle]) -> Stage {
 test "a bar blinks all through each warning, whatever other folders do" (obstacles: Obstacles) {
   var scene = Scene.new(stage_with(obstacles)), blinks = ""
   scene.press(:right)
-  for _ in 0..80 {
+  for ticks in 0..80 {
     scene.tick()
-    blinks.add(if read_bar(cells_of(scene), 0, 5, 78).is_lit { "#" } else { "." })
+    blinks.add(if read_bar(cells_of(scene, ticks), 0, 5, 78).is_lit { "#" } else { "." })
     if scene.folders.any(folder => folder.ticks_warned == 17) {
       expect blinks.last_bytes(18).contains("...###...###")
     }

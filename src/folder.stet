@@ -19,6 +19,8 @@ pub fn Folder.hide(edit self, task: Size, units: Size) { @hidden_work.grow_by(un
 
 pub fn Folder.is_touched(self) -> Bool { @ticks_warned is not none }
 
+pub fn Folder.is_warning(self) -> Bool { @ticks_warned is some(ticks) and ticks < warning_ticks }
+
 pub fn Folder.touch(edit self) {
   claim @ticks_warned == some(old @ticks_warned else 0)
 

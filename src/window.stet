@@ -30,6 +30,7 @@ pub fn paint(edit screen: Frame, game: Game) {
   draw.field(
     edit field,
     game.scene,
+    game.ticks,
     door_sign: if game.is_on_last_stage() { "EXIT" } else { "NEXT" },
   )
   dialog(edit field, dialog_lines(game))
