@@ -292,6 +292,17 @@ test "a bar blinks for a folder, though another is already at work on it" {
   expect top_bar.join("").contains("...###...###")
 }
 
+test "a task that's far below the cursor shows that a stomp would fill it" {
+  var watcher = Watcher.new(1)
+  watcher.play(keys_for(1, "to 16, jump, to 22"))
+  expect watcher.game.scene.player.y == 15
+  before = watcher.look().text(22, 20, 17)
+
+  watcher.play([some(Move.stomp), none, none, none])
+  expect watcher.look().text(22, 20, 17) == "█".repeat(17)
+  expect before == "▒".repeat(17)
+}
+
 test "the door's sign and the notice follow the bars, and a sealed stage can be won after R" {
   set_time_limit(120s)
   var watcher = Watcher.new(4)
