@@ -125,6 +125,29 @@ fn check_floors(sight: Sight, scene: Scene, plans: [Plan]) {
   if scene.player.motion is :standing { expect sight.is_filled(x, y + 1) }
 }
 
+// Returns the scene where a stomp from here would end, or as it is if that would end the stage.
+fn after_stomp(game: Game) -> Scene {
+  var after = copy game
+  after.press(:stomp)
+  while after.scene.player.motion is :stomping {
+    after.tick()
+    if after.mode is :escaped or after.stage_index != game.stage_index { return game.scene }
+  }
+
+  after.scene
+}
+
+// An empty cell of a track is marked just when a stomp would fill it.
+fn check_preview(sight: Sight, game: Game, plans: [Plan]) {
+  stomped = after_stomp(game)
+  for plan in plans {
+    for cell in 0..plan.track.width {
+      glyph = sight.glyph(plan.track.x + cell, plan.track.y)
+      if glyph is '░' | '▒' { expect (glyph == '▒') == (cell < plan.length(stomped)) }
+    }
+  }
+}
+
 // Returns whether a bar of this length lies on top of the door.
 fn lies_on(door: Door, track: Track, length: Int) -> Bool {
   track.y == door.y - 1 and max(track.x, door.x) < min(track.x + length, door.x + 6)
@@ -220,6 +243,7 @@ fn Watcher.check(edit self) {
   (scene, plans) = (@game.scene, plans_of(@game.stage().root))
   for plan in plans { check_bar(sight, scene, plan) }
   check_floors(sight, scene, plans)
+  check_preview(sight, @game, plans)
   check_door(sight, @game, plans)
   check_folders(sight, scene)
   if @history.is_empty() { check_start(scene, @game.stage()) }
