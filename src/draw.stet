@@ -51,7 +51,7 @@ fn bars(edit frame: Frame, scene: Scene, ticks: Size) {
     frame.put(track.x, track.y + 1, caption(scene, bar), Style { ..style, reverse: is_lit })
     if not scene.is_revealed(bar) { continue }
 
-    // Each layer is no longer than the one before it.
+    // Each layer is painted over the one before it.
     frame.put(track.x, track.y, "░".repeat(track.width), ink(family.empty))
     frame.put(track.x, track.y, "▒".repeat(after_stomp[bar].length), ink(family.empty))
     frame.put(track.x, track.y, "▓".repeat(floor.length), ink(if is_lit { red } else { dark_red }))

@@ -78,10 +78,12 @@ pub fn Scene.floors(self) -> List<Floor> {
   })
 }
 
-// The floors as they'd be if the cursor stomped the task that's right below it.
+// The floors as they'd be at the end of a stomp from here, however far it drops.
 pub fn Scene.floors_after_stomp(self) -> List<Floor> {
   var after = copy self
-  after.complete_task_below(@player)
+  after.press(:stomp)
+  while after.player.motion is :stomping and not after.is_through_door() { after.tick() }
+
   after.floors()
 }
 
