@@ -327,6 +327,17 @@ test "a task that's far below the cursor shows that a stomp would fill it" {
   expect before == "▒".repeat(17)
 }
 
+test "a task that a stomp would drop through isn't marked for one" {
+  var watcher = Watcher.new(4)
+  watcher.play(keys_for(4, "to 20, to 12, stop, wait 4, jump, wait 4"))
+  expect watcher.game.scene.player.y == 15 and watcher.look().text(5, 18, 12) == "left-pad 0/1"
+  mark = watcher.look().glyph(3, 18)
+
+  watcher.play([some(Move.stomp), none, none, none])
+  expect watcher.game.scene.player.y == 19 and watcher.look().text(3, 18, 14) == "▼ left-pad 0/4"
+  expect mark != '▼'
+}
+
 test "the door's sign and the notice follow the bars, and a sealed stage can be won after R" {
   set_time_limit(120s)
   var watcher = Watcher.new(4)
