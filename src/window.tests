@@ -83,8 +83,10 @@ fn check_bar(sight: Sight, scene: Scene, plan: Plan) {
     return
   }
 
+  // A task has a track, and a mark that invites a stomp, only when it can be stomped.
+  has_track = not plan.is_task or known == plan.tasks[0].units
   label = "{track.name} {done}/{known}"
-  mark = if done == known { "✓" } else { "▼" }
+  mark = if not has_track { "…" } else if done == known { "✓" } else { "▼" }
   caption = if plan.is_task { "{mark} {label} " } else { "{label} {done * 100 / known}% " }
   expect shows(sight, scene, track.x, track.y + 1, caption)
 
@@ -98,8 +100,6 @@ fn check_bar(sight: Sight, scene: Scene, plan: Plan) {
     if sight.is_filled(x, track.y) { expect sight.is_bright(x, track.y) == is_lit(sight, plan) }
   }
 
-  // A task has a track just when it can be stomped.
-  has_track = not plan.is_task or known == plan.tasks[0].units
   for x in track.x + length..track.x + track.width {
     if (x, track.y) == (scene.player.x, scene.player.y) { continue }
     expect (sight.glyph(x, track.y) is '░' | '▒') == has_track
