@@ -22,8 +22,8 @@
   in each tick. Every bar that totals its tasks flashes, even one that rounding leaves as long.
 - Warnings blink in time with the clock, three ticks lit and three dark. A bar stays lit while it
   slides, unless another folder is warning of it. Without color, only its caption blinks.
-- A task from a folder starts with nothing done. It has no track, and can't be stomped, until all
-  of its work has been counted. A bar with no known work isn't drawn.
+- A task from a folder starts with nothing done. Until all of its work has been counted, it has no
+  track, is marked `…` and can't be stomped. A bar with no known work isn't drawn.
 - Only a task can be stomped, and never a parent.
 - A jump rises four rows. It still counts if its key comes just before a landing or after a ledge.
 - Falling off the screen returns the cursor to the start, and keeps the work as it is.

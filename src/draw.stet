@@ -79,6 +79,7 @@ fn caption(scene: Scene, bar: Size) -> Text {
   count = scene.work.counts[bar]
   label = "{scene.tracks[bar].name} {count.done}/{count.known}"
   if not scene.work.nodes[bar].is_task { return "{label} {count.length(100)}%" }
+  if not scene.is_revealed(bar) { return "… {label}" }
   if count.done < count.known { "▼ {label}" } else { "✓ {label}" }
 }
 
