@@ -62,6 +62,19 @@ test "R undoes the work, and the clock keeps its time" {
   expect sitting.screen().contains("readme.txt 3/6") and sitting.screen().contains("0:00.70")
 }
 
+test "R works in the pause that offers it, and the game stays paused" {
+  var sitting = Sitting.new()
+  sitting.play("\rdw", 8)
+  sitting.play("s", 2)
+  sitting.play("p")
+  expect sitting.screen().contains("R roll back this step")
+
+  sitting.play("r", 5)
+  expect sitting.screen().contains("PAUSED") and sitting.screen().contains("0:00.70")
+  sitting.play("p")
+  expect sitting.screen().contains("readme.txt 3/6")
+}
+
 test "a terminal that's too small pauses the game" {
   var sitting = Sitting.new()
   sitting.play("\r", 2)
@@ -108,4 +121,5 @@ test "the ending shows the time, and the best time if that was quicker" {
   }
 
   expect sitting.screen().contains("Time 1:14.48")
+  expect not sitting.screen().contains("P: help")
 }
