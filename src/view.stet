@@ -26,10 +26,13 @@ fn handle_key(edit game: Game, key: Key) {
   claim is_undisturbed(old game, game)
     or key is :char('r' | 'R')
     or (key is :enter and (old game).mode is :escaped)
+
+  // **I can always get out.** R restores the stage at any point in a run, and does nothing else.
   claim if key is :char('r' | 'R') {
     game.ticks == (old game).ticks
       and game.stage_index == (old game).stage_index
-      and if (old game).mode is :playing { is_at_start_of_stage(game) } else { game == old game }
+      and game.mode == (old game).mode
+      and if game.mode is :title | :escaped { game == old game } else { is_at_start_of_stage(game) }
   }
 
   claim game.best_ticks == (old game).best_ticks

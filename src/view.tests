@@ -1,5 +1,7 @@
 // A Session runs the view with no terminal.
+import ./game { Mode }
 import ./pilot
+import ./player { Move }
 import ./scene { Scene }
 import ./stages
 import ./walkthrough
@@ -21,6 +23,14 @@ fn Sitting.play(edit self, keys: Str, ticks: Int = 0) {
   for _ in 0..ticks {
     @session.advance(tick_time)
     _ = @screen()
+  }
+}
+
+// Presses each key, if there is one, and lets a tick pass, without drawing anything.
+fn Game.replay(edit self, keys: [Move?]) {
+  for key in keys {
+    if key is some(move) { @press(move) }
+    @tick()
   }
 }
 
@@ -75,6 +85,34 @@ test "R works in the pause that offers it, and the game stays paused" {
   expect sitting.screen().contains("readme.txt 3/6")
 }
 
+fn sitting_in(mode: Mode) -> Sitting {
+  var sitting = Sitting.new()
+  match mode {
+    :title => {}
+    :playing => sitting.play("\r", 1)
+    :paused => sitting.play("\rp")
+    :escaped => {
+      sitting.play("\r")
+      sitting.game.replay(pilot.game_keys())
+    }
+  }
+
+  expect sitting.game.mode == mode
+  sitting
+}
+
+test "P is offered just when it brings up the help, and Enter and Q work wherever they're offered" {
+  mode = each(Mode.all)
+  var for_p = sitting_in(mode), for_enter = sitting_in(mode), for_q = sitting_in(mode)
+  offers = for_p.screen()
+  for_p.play("p")
+  for_enter.play("\r")
+  for_q.play("q")
+  expect offers.contains("P: help") == for_p.screen().contains("PAUSED")
+  expect offers.contains("[ Enter: ") == (for_enter.game.mode != mode)
+  expect for_q.session.has_quit()
+}
+
 test "a terminal that's too small pauses the game" {
   var sitting = Sitting.new()
   sitting.play("\r", 2)
@@ -97,11 +135,7 @@ test "a sealed door is announced, until the stage is rolled back" {
   sitting.game.play()
   var scene = Scene.new(stages.all[4])
   too_much = pilot.follow(edit scene, pilot.parse(walkthrough.finishing_every_dependency))
-  for key in List.filled_by(4, pilot.stage_keys).join([]) + too_much {
-    if key is some(move) { sitting.game.press(move) }
-    sitting.game.tick()
-  }
-
+  sitting.game.replay(List.filled_by(4, pilot.stage_keys).join([]) + too_much)
   expect sitting.screen().contains("the door is sealed")
   sitting.play("r")
   expect not sitting.screen().contains("the door is sealed")
@@ -112,11 +146,7 @@ test "the ending shows the time, and the best time if that was quicker" {
   var sitting = Sitting.new()
   for (idle_ticks, verdict) in [(0, "your best so far"), (10, "Best 1:13.78")] {
     sitting.play("\r", idle_ticks)
-    for key in pilot.game_keys() {
-      if key is some(move) { sitting.game.press(move) }
-      sitting.game.tick()
-    }
-
+    sitting.game.replay(pilot.game_keys())
     expect sitting.screen().contains(verdict)
   }
 
