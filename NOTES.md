@@ -27,7 +27,7 @@
 - Only a task can be stomped, and never a parent.
 - A jump rises four rows. It still counts if its key comes just before a landing or after a ledge.
 - Falling off the screen returns the cursor to the start, and keeps the work as it is.
-- R and the keys that move do nothing while the game is paused, though the pause lists them.
+- R works in a pause, and the game stays paused. The keys that move do nothing there.
 - The clock starts at Enter and counts ticks, so a terminal that lags slows the clock with the
   game. A terminal that's too small pauses the game.
 - The best time lasts until the program ends.

@@ -51,8 +51,8 @@ These hold of the game's state, for any layout and any keys. The proofs stop sho
   The next screen then begins, or after the last one, the run ends.
 - **Sealed doors.** A door counts as sealed just when a bar would cover it even with every folder
   emptied. It's then shut, and stays so until a roll back.
-- **Rolling back.** During play, R puts the bars, the folders and the cursor back just as the screen
-  began, and leaves the clock alone.
+- **Rolling back.** During play or a pause, R puts the bars, the folders and the cursor back just as
+  the screen began. It leaves the clock alone, and doesn't end a pause.
 - **Times.** The clock starts each run at zero, and counts each tick of play and no other. The best
   time is the least of the finished runs.
 

@@ -105,9 +105,9 @@ pub fn Game.press(edit self, move: Move) {
 pub fn Game.roll_back(edit self) {
   // **I can always get out.** All of the stage is restored, and the rest of the run is left alone.
   claim self == Game { ..old self, scene: @scene }
-  claim if @mode is :playing { is_at_start_of_stage(self) } else { self == old self }
+  claim if @mode is :title | :escaped { self == old self } else { is_at_start_of_stage(self) }
 
-  if @mode is :playing { @scene = Scene.new(@stage()) }
+  if @mode is :playing | :paused { @scene = Scene.new(@stage()) }
 }
 
 pub fn Game.tick(edit self) {

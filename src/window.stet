@@ -47,7 +47,7 @@ fn border(edit window: Frame, game: Game) {
   window.put(2, 0, " Step {game.stage_index + 1} of {stages.all.size}: {game.stage().title} ", bold)
   clock = " {format_time(game.ticks)} "
   window.put(columns - 2 - clock.size, 0, clock, bold)
-  window.put(columns - 24, 0, " P: help ", ink(gray))
+  if game.mode is :playing { window.put(columns - 24, 0, " P: help ", ink(gray)) }
 
   if game.scene.is_door_sealed() {
     notice = " Too much is finished, and the door is sealed. Press R to roll back. "
