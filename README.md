@@ -47,6 +47,8 @@ These hold of the game's state, for any layout and any keys. The proofs stop sho
 - **Floors.** The cursor stands only on a filled cell, by the counts as they are after any slide or
   stomp. It drops a row at a time, and only into a cell that's empty at that moment. Above the last
   row, a cursor with nothing below it is in a plain fall within 13 ticks.
+- **No short cuts.** A tick moves the cursor by at most one column and one row, unless it takes it
+  from the last row back to the start.
 - **Doors.** A screen ends just when a tick leaves the cursor in a door with no filled cell on top.
   The next screen then begins, or after the last one, the run ends.
 - **Sealed doors.** A door counts as sealed just when a bar would cover it even with every folder

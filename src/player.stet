@@ -58,6 +58,11 @@ pub spec fn gives_way(before: Player, after: Player) -> Bool {
   }
 }
 
+// Whether the cursor has moved by at most one column and one row.
+pub spec fn is_one_step(before: Player, after: Player) -> Bool {
+  -1 <= after.x - before.x <= 1 and -1 <= after.y - before.y <= 1
+}
+
 pub type Player {
   pub readonly x: Int,
   pub readonly y: Int,
@@ -92,6 +97,9 @@ pub fn Player.tick(edit self, floors: [Floor]) {
 
   // Nothing else keeps it in the air for long, either.
   claim has_floor(floors, @x, old @y + 1) or @motion is :standing or gives_way(old self, self)
+
+  // It never skips a cell.
+  claim is_one_step(old self, self)
 
   // A stomp goes straight down.
   claim if old @motion is :stomping { @x == old @x and @y >= old @y }

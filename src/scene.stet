@@ -2,7 +2,7 @@
 part scene_terms, proofs/scene
 
 import ./folder { Folder, is_one_tick_on, warning_ticks }
-import ./player { Floor, Move, Player, field_rows, gives_way, has_floor, ticks_aloft }
+import ./player { Floor, Move, Player, field_rows, gives_way, has_floor, is_one_step, ticks_aloft }
 import ./stage { Bar, Door, Icon, Stage, Track, door_width }
 import ./work { Node, Work, is_part_of, only_finishes, units_for }
 
@@ -212,6 +212,9 @@ pub fn Scene.tick(edit self) {
       and (not is_filled(old self, @player.x, @player.y) or is_row_sliding(old self, @player.y))
   }
 
+  // There's no short cut to a door, or past a folder.
+  claim steps_or_starts_over(old @player, self)
+
   // With no filled cell below it, the cursor is on its way down, or is leaving the last row.
   claim (old @player).y == field_rows - 1
     or is_filled(self, @player.x, (old @player).y + 1)
@@ -269,7 +272,7 @@ fn Scene.move_player(edit self) {
     }
   }
 
-  claim stands_only_on_floor(self)
+  claim stands_only_on_floor(self) and steps_or_starts_over(old @player, self)
   claim if @player.y > (old @player).y {
     @player.y == (old @player).y + 1 and not is_filled(old self, @player.x, @player.y)
   }

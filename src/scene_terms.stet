@@ -23,6 +23,12 @@ pub spec fn stands_only_on_floor(scene: Scene) -> Bool {
   if scene.player.motion is :standing { is_filled(scene, scene.player.x, scene.player.y + 1) }
 }
 
+// Whether the cursor has moved by a cell at most, or has gone from the last row to the start.
+spec fn steps_or_starts_over(before: Player, after: Scene) -> Bool {
+  is_one_step(before, after.player)
+    or (before.y == field_rows - 1 and (after.player.x, after.player.y) == after.start)
+}
+
 // Whether the layout is the same, and no bar is shorter unless a folder had warned of it.
 pub spec fn shrinks_only_after_warning(before: Scene, after: Scene) -> Bool {
   after.tracks == before.tracks
