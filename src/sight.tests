@@ -23,8 +23,10 @@ pub fn Sight.glyph(self, x: Int, y: Int) -> Char { @cell(x, y).glyph }
 
 pub fn Sight.is_filled(self, x: Int, y: Int) -> Bool { @glyph(x, y) is '█' | '▓' }
 
+pub fn Sight.color(self, x: Int, y: Int) -> Color { @cell(x, y).color }
+
 // A floor that's lit is white, or bright red where it's about to go.
-pub fn Sight.is_bright(self, x: Int, y: Int) -> Bool { @cell(x, y).color is :numbered(231 | 203) }
+pub fn Sight.is_bright(self, x: Int, y: Int) -> Bool { @color(x, y) is :numbered(231 | 203) }
 
 pub fn Sight.is_reversed(self, x: Int, y: Int) -> Bool { @cell(x, y).is_reversed }
 

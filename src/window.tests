@@ -1,6 +1,7 @@
 // Plays from the keyboard, and checks the rules against the whole window after every tick. What it
 // expects comes from the stage's layout and each task's counts, by sums and divisions of its own.
 import extra/term_ui as ui
+import extra/tui { Color }
 import ./game { tick_time }
 import ./pilot
 import ./player { Move, Player }
@@ -125,6 +126,18 @@ fn check_floors(sight: Sight, scene: Scene, plans: [Plan]) {
   if scene.player.motion is :standing { expect sight.is_filled(x, y + 1) }
 }
 
+// Two floors that aren't lit have the same color just when they're of one parent and its own tasks.
+fn check_colors(sight: Sight, scene: Scene, plans: [Plan]) {
+  var seen = List<(Size, Color)>()
+  for bar, plan in plans {
+    (x, y) = (plan.track.x, plan.track.y)
+    if sight.glyph(x, y) != '█' or is_lit(sight, plan) { continue }
+    family = if plan.is_task and scene.work.nodes[bar].parent is some(above) { above } else { bar }
+    for (other, color) in seen { expect (color == sight.color(x, y)) == (other == family) }
+    seen.push((family, sight.color(x, y)))
+  }
+}
+
 // Returns the scene where a stomp from here would end, or as it is if that would end the stage.
 fn after_stomp(game: Game) -> Scene {
   var after = copy game
@@ -173,13 +186,9 @@ fn check_door(sight: Sight, game: Game, plans: [Plan]) {
 
 fn check_folders(sight: Sight, scene: Scene) {
   for folder in scene.folders {
-    expect shows(
-      sight,
-      scene,
-      folder.icon.x,
-      folder.icon.y,
-      if folder.is_touched() { "[-]" } else { "[+]" },
-    )
+    (x, y, name) = (folder.icon.x, folder.icon.y, folder.icon.name)
+    expect shows(sight, scene, x, y, if folder.is_touched() { "[-]" } else { "[+]" })
+    expect shows(sight, scene, x + 1 - name.size / 2, y - 1, name)
   }
 }
 
@@ -243,6 +252,7 @@ fn Watcher.check(edit self) {
   (scene, plans) = (@game.scene, plans_of(@game.stage().root))
   for plan in plans { check_bar(sight, scene, plan) }
   check_floors(sight, scene, plans)
+  check_colors(sight, scene, plans)
   check_preview(sight, @game, plans)
   check_door(sight, @game, plans)
   check_folders(sight, scene)
