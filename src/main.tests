@@ -18,7 +18,7 @@ test "q quits, and the terminal is put back" {
   Stdin.after(1s, "\r")
   Stdin.after(2s, "q")
   expect main() == 0 and Terminal.mode is :normal
-  expect Stdout.out.contains("readme.txt")
+  expect Stdout.out.contains("readme.txt") and not Stdout.out.contains("Best time")
 }
 
 test "Ctrl-C isn't a success" {
@@ -50,7 +50,10 @@ test "the whole game can be won from the keyboard, and the time is printed" {
     }
   }
 
-  Stdin.after(5s + tick_time * keys.size, "q")
+  // A second run that's given up, whether it's been shorter or longer, isn't the best.
+  end = 5s + tick_time * keys.size
+  Stdin.after(end, "\r")
+  Stdin.after(end + each(1s, 80s), "q")
   expect main() == 0
   expect Stdout.out.contains("YOU GOT OUT") and Stdout.out.ends_with("Best time: 1:13.78\n")
 }
