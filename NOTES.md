@@ -5,6 +5,9 @@
   screens, so that times can be compared, and the installer carries on after it has left.
 - Finishing too much work can cover a door for good. Should that be possible? Here it is, since
   it makes the order of work matter. The game says when it has happened, and offers a roll back.
+- Should the game say so as soon as a screen is lost? In step 5, finishing both docs and samples
+  loses it, since every climb to the door then seals it. But the door stays open, and the notice
+  comes only once that climb has covered it. Telling sooner would give the puzzle away.
 
 ## Rules that must always hold
 1. **A bar never lies.** Its length is finished work divided by known work, rounded down to whole

@@ -47,8 +47,8 @@ These hold of the game's state, for any layout and any keys. The proofs stop sho
 - **Floors.** The cursor stands only on a filled cell, by the counts as they are after any slide or
   stomp. It drops a row at a time, and only into a cell that's empty at that moment. Above the last
   row, a cursor with nothing below it is in a plain fall within 13 ticks.
-- **No short cuts.** A tick moves the cursor by at most one column and one row, unless it takes it
-  from the last row back to the start.
+- **No short cuts.** Within a screen, a tick moves the cursor by at most one column and one row,
+  unless it takes it from the last row back to the start.
 - **Doors.** A screen ends just when a tick leaves the cursor in a door with no filled cell on top.
   The next screen then begins, or after the last one, the run ends.
 - **Sealed doors.** A door counts as sealed just when a bar would cover it even with every folder
@@ -62,13 +62,15 @@ The proofs are about calls that return, so they don't rule out a panic.
 
 ## What's only tested
 
-- That the window shows all of that: the counts, the lengths, the flashing, the cursor, the door's
-  sign, the sealed notice and the clock. The tests type keys and read the whole window after every
-  tick, in scripted and random play.
+- That the window shows all of that: the counts, the lengths, the colors, the flashing, what a stomp
+  would fill, the cursor, the door's sign, the sealed notice and the clock. The tests type keys and
+  read the whole window after every tick, in scripted and random play.
+- That a bar blinks all through each folder's warning, however the folders overlap.
 - That a screen begins with the counts, folders and cursor that its layout gives.
 - That each screen can be finished, and can't be finished before its bars have changed. One test
   wins the whole game from the keyboard.
-- That a tick takes 70 ms and a warning 18 ticks, and how a time is written.
+- That a tick takes 70 ms and a warning 18 ticks, how a time is written, and which time
+  is printed at the end.
 - Running, the shape of a jump, the return to the start after a fall, and which key moves, pauses
   or quits.
 

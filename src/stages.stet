@@ -87,7 +87,7 @@ const offers = Stage {
   ]),
 }
 
-// "Required" has to be full to reach the door, and then "Optional" mustn't be.
+// "Required" has to be most of the way full to reach the door, and then "Optional" mustn't be full.
 const dependencies = Stage {
   title: "Resolving dependencies",
   hint: "Finish enough to reach the door, but not so much that it shuts again.",
