@@ -1,13 +1,8 @@
 # Notes
 
 ## Open questions
-- The installation is endless, yet it has an exit. Here the cursor climbs a fixed series of
-  screens, so that times can be compared, and the installer carries on after it has left.
-- Finishing too much work can cover a door for good. Should that be possible? Here it is, since
-  it makes the order of work matter. The game says when it has happened, and offers a roll back.
-- Should the game say so as soon as a screen is lost? In step 5, finishing both docs and samples
-  loses it, since every climb to the door then seals it. But the door stays open, and the notice
-  comes only once that climb has covered it. Telling sooner would give the puzzle away.
+- Should a game see another open game's times at once? Here it reads the file when it starts and
+  whenever it saves, so until then its title, ghosts and splits may be behind the other's.
 
 ## Rules that must always hold
 1. **A bar never lies.** Its length is finished work divided by known work, rounded down to whole
@@ -19,8 +14,14 @@
 5. **I can always get out.** Every screen can be finished, and can be rolled back to its start. A
    door lets me through just when no filled cell lies on top of it.
 6. **My score is the time that I played,** from the start to the exit, mistakes included.
+7. **A saved record is a time that I really played,** and is never lost or replaced by a slower one.
+8. **A best run is all six steps played in order on one clock,** mistakes included.
+9. **The ghost changes nothing.** The same keys give the same bars and times with it or without it.
 
 ## Other rules
+- The screens are a fixed series with an exit, and the installer carries on after the cursor leaves.
+- Finishing too much work can seal a door. The game says so only once it's sealed, even if the
+  screen was lost earlier, and offers a roll back.
 - A folder opens once. Its warning lasts 18 ticks of 70 ms, and then it adds one unit of known work
   in each tick. Every bar that totals its tasks flashes, even one that rounding leaves as long.
 - Warnings blink in time with the clock, three ticks lit and three dark. A bar stays lit while it
@@ -31,6 +32,21 @@
 - A jump rises four rows. It still counts if its key comes just before a landing or after a ledge.
 - Falling off the screen returns the cursor to the start, and keeps the work as it is.
 - R works in a pause, and the game stays paused. The keys that move do nothing there.
-- The clock starts at Enter and counts ticks, so a terminal that lags slows the clock with the
-  game. A terminal that's too small pauses the game.
-- The best time lasts until the program ends.
+- The clock starts at Enter, or at a step's number, and counts ticks. So a terminal that lags, or a
+  slow save, slows the clock with the game. A terminal that's too small pauses the game.
+- A step's time runs from its start to its door, with falls and a run's roll backs, and without
+  pauses. Only a strictly lower time replaces a record, so in a tie the older ghost stays.
+- A split is the clock at a door minus the best run's at that door, by the best run as it stood when
+  this run began. The ending's differences are those splits, and not differences of step times.
+- The ending marks a time that beat the record, unless a save has found a better one in the file.
+- A step can be practiced once the step before has a record. There R also zeroes the clock, even in
+  a pause. Practice never makes or changes a best run.
+- T works only in a pause or at an ending, and the numbers only at the title. G works anywhere.
+- The ghost retraces its record's falls and roll backs too. It passes behind everything that's
+  drawn, including the spaces in a caption.
+- A record is saved in the tick that earns it. A save keeps the better of the file's time and this
+  game's, for each step and for the run, and waits up to 2 seconds for another game's save.
+- A file that can't be read at the start, even an empty one, is left alone until the game quits, and
+  quitting says so too. One that goes bad later is also left alone, which makes a save fail.
+- After a failed save, the next new record tries again, and so does quitting. The window and
+  quitting report the failure until a save has worked. It doesn't change the exit code.
