@@ -8,7 +8,7 @@ pub const all: List<Stage> = [welcome, drivers, extras, offers, dependencies, fi
 
 const welcome = Stage {
   title: "Welcome",
-  hint: "←→ run, and the other arrow stops.  ↑ jumps.  ↓ stomps a task marked ▼.",
+  hint: "The door is the goal. ←→ run, the other arrow stops. ↑ jumps. ↓ stomps ▼.",
   start: (3, 19),
   door: Door { x: 69, y: 3 },
   root: parent("Installing", (3, 5), 72, [

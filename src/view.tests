@@ -48,6 +48,12 @@ test "the arrows, the letters and Space move the cursor" {
   expect place_after(each("d\x1b[B", "ds")) == (3, 19)
 }
 
+test "the first step says that the door is the goal" {
+  var sitting = Sitting.new()
+  sitting.play("\r")
+  expect sitting.screen().contains("The door is the goal.")
+}
+
 test "the clock starts at Enter, and stops while the game is paused" {
   var sitting = Sitting.new()
   sitting.play("d", 5)
