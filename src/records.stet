@@ -1,0 +1,96 @@
+// The player's best run, and their best time for each step. Times are counted in ticks.
+import ./stages
+
+// A cell of the field.
+pub data Spot { x: u8, y: u8 }
+
+// Where the cursor was after each tick of a step. Its size is the step's time, so a record and its
+// ghost can't disagree.
+pub type Trail = List<Spot> where it.size > 0
+
+// What the clock said at each door of a finished run. A step's time is the gap between two doors.
+pub data Run { doors: List<Size> } where doors.size == stages.all.size and doors.is_sorted()
+
+pub fn Run.ticks(self) -> Size { @doors[stages.all.size - 1] }
+
+pub type Records { pub readonly run: Run?, pub readonly steps: List<Trail?> }
+  where steps.size == stages.all.size
+  // **A record is never lost,** or replaced by a slower one.
+  claim every method { loses_nothing(old self, self) }
+
+// Whether each of the records in `before` is matched or bettered in `after`.
+pub spec fn loses_nothing(before: Records, after: Records) -> Bool {
+  (before.run is not some(was) or (after.run is some(now) and now.doors[5] <= was.doors[5]))
+    and every step, record in before.steps {
+      record is not some(had) or (after.steps[step] is some(has) and has.size <= had.size)
+    }
+}
+
+// These two give the ticket's rule for which record stands, without calling the code.
+pub spec fn is_better_run(held: Run?, offered: Run?, kept: Run?) -> Bool {
+  if offered is some(new) and (held is not some(best) or new.doors[5] < best.doors[5]) {
+    kept == offered
+  } else {
+    kept == held
+  }
+}
+
+pub spec fn is_better_trail(held: Trail?, offered: Trail?, kept: Trail?) -> Bool {
+  if offered is some(new) and (held is not some(best) or new.size < best.size) {
+    kept == offered
+  } else {
+    kept == held
+  }
+}
+
+// Whether each record in `kept` is the better of the other two, or in a tie the one that was held.
+pub spec fn is_merge_of(held: Records, offered: Records, kept: Records) -> Bool {
+  is_better_run(held.run, offered.run, kept.run) and every step, record in held.steps {
+    is_better_trail(record, offered.steps[step], kept.steps[step])
+  }
+}
+
+pub fn Records.new() -> Records {
+  claim result.run is none and every record in result.steps { record is none }
+
+  Records { run: none, steps: List.filled<Trail?>(stages.all.size, none) }
+}
+
+pub fn Records.run_ticks(self) -> Size? { @run?.ticks() }
+
+pub fn Records.step_ticks(self, step: Size) -> Size? { @steps[step]?.size }
+
+// This is none until every step has a record.
+pub fn Records.sum_of_steps(self) -> Size? {
+  var sum = 0
+  for step in 0..@steps.size { sum += try @step_ticks(step) }
+  sum
+}
+
+// Only a strictly lower time replaces a record.
+pub fn beats(ticks: Size, record: Size?) -> Bool { record is not some(best) or ticks < best }
+
+pub fn Records.offer_run(edit self, run: Run) {
+  claim is_better_run(old @run, run, @run) and @steps == old @steps
+
+  if beats(run.ticks(), @run_ticks()) { @run = run }
+}
+
+pub fn Records.offer_step(edit self, step: Size, trail: Trail) {
+  require step < stages.all.size
+  claim is_better_trail((old @steps)[step], trail, @steps[step]) and @run == old @run
+  claim every other, record in old @steps { other == step or @steps[other] == record }
+
+  if beats(trail.size, @step_ticks(step)) { @steps[step] = trail }
+}
+
+// Takes each of the other's records that's better.
+pub fn Records.merge(edit self, other: Records) {
+  claim is_merge_of(old self, other, self)
+  claim loses_nothing(other, self)
+
+  if other.run is some(run) { @offer_run(run) }
+  for step, record in other.steps {
+    if record is some(trail) { @offer_step(step, trail) }
+  }
+}
