@@ -1,5 +1,6 @@
 // A run through the stages, against the clock.
 import ./player { Move }
+import ./records { Records, Run, Spot, beats, loses_nothing }
 import ./scene { Scene, is_in_open_door, shrinks_only_after_warning, stands_only_on_floor }
 import ./stage { Stage }
 import ./stages
@@ -14,10 +15,13 @@ pub type Game {
   pub readonly scene: Scene,
   // The clock counts ticks, so a slow terminal doesn't cost the player any time.
   pub readonly ticks: Size = 0,
-  // The quickest escape since the program started.
-  pub readonly best_ticks: Size? = none,
-  // The time of every run that has reached the exit.
-  escapes: ProofOnly<List<Size>> = proof_only([]),
+  // What the clock said at each door of this run so far.
+  pub readonly doors: List<Size> = [],
+  // Where the cursor has been after each tick of this step.
+  pub readonly trail: List<Spot> = [],
+  pub readonly records: Records,
+  // The records as they stood when this run began, which its times are compared with.
+  pub readonly to_beat: Records,
 } where stage_index < stages.all.size
   claim stands_only_on_floor(@scene)
   // **No floor goes without warning,** until a roll back, the next stage or the next run.
@@ -33,34 +37,30 @@ pub type Game {
       or (@stage_index == old @stage_index and @ticks == old @ticks and @mode is not :escaped)
   }
 
-  // The best time is the least of the finished runs, and each run is counted as it ends.
-  claim match @best_ticks {
-    none => @escapes.is_empty()
-    some(best) => @escapes.has(best) and every time in @escapes { best <= time }
-  }
-  claim every method {
-    @escapes
-      == if @mode is :escaped and old @mode is not :escaped {
-        old @escapes + [@ticks]
-      } else {
-        old @escapes
-      }
-  }
+  // **A run is played in order, on one clock.** Each of its ticks belongs to just one step.
+  claim @doors.size == @stage_index + (if @mode is :escaped { 1 } else { 0 })
+  claim @ticks == (if @stage_index == 0 { 0 } else { @doors[@stage_index - 1] }) + @trail.size
+
+  // Only a tick earns a record, and none is ever lost.
+  claim every method except [tick] { @records == old @records }
+  claim every method { loses_nothing(old @records, @records) }
 
 // Whether the bars, the folders and the clock are all just as they were.
 pub spec fn is_undisturbed(before: Game, after: Game) -> Bool {
   after.stage_index == before.stage_index
     and after.ticks == before.ticks
+    and after.doors == before.doors
+    and after.trail == before.trail
     and after.scene.tracks == before.scene.tracks
     and after.scene.work == before.scene.work
     and after.scene.folders == before.scene.folders
 }
 
-pub fn Game.new() -> Game {
-  claim result.mode is :title and result.ticks == 0 and result.best_ticks is none
+pub fn Game.new(take records: Records = Records.new()) -> Game {
+  claim result.mode is :title and result.ticks == 0 and result.records == records
   claim result.stage_index == 0 and is_at_start_of_stage(result)
 
-  Game { scene: Scene.new(stages.all[0]) }
+  Game { scene: Scene.new(stages.all[0]), records, to_beat: records }
 }
 
 // Whether the bars, the folders, the door and the cursor are all as the stage lays them out.
@@ -72,6 +72,23 @@ pub fn Game.stage(self) -> read Stage { stages.all[@stage_index] }
 
 pub fn Game.is_on_last_stage(self) -> Bool { @stage_index == stages.all.size - 1 }
 
+// The time of a step that this run has finished.
+pub fn Game.step_ticks(self, step: Size) -> Size {
+  @doors[step] - if step == 0 { 0 } else { @doors[step - 1] }
+}
+
+// How far behind the best run this one was at a door that it has reached, if there was a best run.
+pub fn Game.split(self, step: Size) -> Int? { @doors[step] - (try @to_beat.run).doors[step] }
+
+// Whether this run or one of its steps, having taken this long, has set the record that now stands.
+pub fn Game.is_run_record(self) -> Bool {
+  beats(@ticks, @to_beat.run_ticks()) and @records.run_ticks() == @ticks
+}
+
+pub fn Game.is_step_record(self, step: Size, ticks: Size) -> Bool {
+  beats(ticks, @to_beat.step_ticks(step)) and @records.step_ticks(step) == ticks
+}
+
 // Starts a run, or resumes one that's paused.
 pub fn Game.play(edit self) {
   claim if old @mode is not :escaped { self == Game { ..old self, mode: :playing } }
@@ -81,10 +98,7 @@ pub fn Game.play(edit self) {
 
   claim @mode is :playing
 
-  if @mode is :escaped {
-    self = Game { ..Game.new(), best_ticks: @best_ticks, escapes: @escapes }
-  }
-
+  if @mode is :escaped { self = Game.new(@records) }
   @mode = :playing
 }
 
@@ -128,19 +142,48 @@ pub fn Game.tick(edit self) {
     }
   }
 
+  // **A record is a time that I really played.** Only a door earns one, for the ticks that led to
+  // it.
+  claim if old @mode is :playing and is_in_open_door(ticked(old @scene)) {
+    @doors == old @doors + [@ticks] and is_recorded(old self, self)
+  } else {
+    @doors == old @doors and @records == old @records
+  }
+
   if @mode is not :playing { return }
   @ticks += 1
   @scene.tick()
+  @trail.push(Spot { x: u8(@scene.player.x), y: u8(@scene.player.y) })
   if not @scene.is_through_door() { return }
 
+  @doors.push(@ticks)
+  @records.offer_step(@stage_index, @trail)
   if @is_on_last_stage() {
     @mode = :escaped
-    @best_ticks = min(@ticks, @best_ticks else @ticks)
-    @escapes = proof_only(@escapes + [@ticks])
+    @records.offer_run(Run { doors: @doors })
   } else {
     @stage_index += 1
     @scene = Scene.new(@stage())
+    @trail.clear()
   }
+}
+
+// Whether the records are as they should be, after a tick that took `before` through its door.
+spec fn is_recorded(before: Game, after: Game) -> Bool {
+  (was, now) = (before.records, after.records)
+  is_run_over = before.stage_index == 5
+  takes_run = is_run_over and (was.run is not some(best) or after.ticks < best.doors[5])
+  (if takes_run { now.run is some(run) and run.doors == after.doors } else { now.run == was.run })
+    and every step, record in was.steps {
+      if step == before.stage_index
+          and (record is not some(held) or before.trail.size + 1 < held.size) {
+        now.steps[step] is some(trail)
+          and trail.size == before.trail.size + 1
+          and trail[..before.trail.size] == before.trail
+      } else {
+        now.steps[step] == record
+      }
+    }
 }
 
 // Returns the scene after one tick, for claims, which can't edit it.
@@ -154,4 +197,8 @@ fn ticked(scene: Scene) -> Scene {
 pub fn format_time(ticks: Size) -> Text {
   ms = (tick_time * ticks).ms()
   "{ms / 60_000}:{(ms / 1000 % 60).zero_pad(2)}.{(ms % 1000 / 10).zero_pad(2)}"
+}
+
+pub fn format_split(ticks: Int) -> Text {
+  "{if ticks < 0 { "-" } else { "+" }}{format_time(ticks.abs())}"
 }

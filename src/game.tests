@@ -10,21 +10,53 @@ test format_time {
 
 fn Game.escape(edit self, after_ticks: Int) {
   @play()
-  for key in List.filled<Move?>(after_ticks, none) + pilot.game_keys() {
-    if key is some(move) { @press(move) }
-    @tick()
-  }
+  pilot.replay(edit self, List.filled<Move?>(after_ticks, none) + pilot.game_keys())
 }
+
+fn Game.step_records(self) -> List<Size> { @records.steps.filter_map(record => record?.size) }
 
 test "the clock stops at the exit, and the quickest run is kept" {
   var game = Game.new()
   game.escape(after_ticks: 10)
   game.tick()
-  expect game.mode is :escaped and game.ticks == 1064 and game.best_ticks == 1064
+  expect game.mode is :escaped and game.ticks == 1064 and game.records.run_ticks() == 1064
 
   game.escape(after_ticks: 0)
-  expect game.ticks == 1054 and game.best_ticks == 1054
+  expect game.ticks == 1054 and game.records.run_ticks() == 1054
 
   game.escape(after_ticks: 5)
-  expect game.ticks == 1059 and game.best_ticks == 1054
+  expect game.ticks == 1059 and game.records.run_ticks() == 1054
+}
+
+test "each step's best comes from whichever run had it, and is kept from the moment of its door" {
+  var game = Game.new()
+  for times in [[300, 300, 300, 300, 300, 300], [310, 280, 300, 300, 300, 320], [290]] {
+    game.play()
+    for step, ticks in times { pilot.replay(edit game, pilot.keys_taking(step, ticks)) }
+  }
+
+  expect game.step_records() == [290, 280, 300, 300, 300, 300]
+  expect game.records.run == Run { doors: [300, 600, 900, 1200, 1500, 1800] }
+}
+
+test "a step's time includes a fall and a roll back, and leaves out a pause" {
+  var game = Game.new()
+  game.play()
+  pilot.replay(edit game, pilot.keys_taking(0, 200) + [some(Move.right)])
+  pilot.replay(edit game, List.filled<Move?>(29, none))
+  expect game.trail.any(spot => spot.y == 21) and game.scene.player.x == 3
+
+  game.pause()
+  pilot.replay(edit game, List.filled<Move?>(50, none))
+  game.roll_back()
+  game.play()
+  pilot.replay(edit game, pilot.keys_taking(1, 300))
+  expect game.step_records() == [200, 330] and game.doors == [200, 530]
+}
+
+test format_split {
+  10   => "+0:00.70"
+  -10  => "-0:00.70"
+  0    => "+0:00.00"
+  -858 => "-1:00.06"
 }

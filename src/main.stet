@@ -35,7 +35,7 @@ fn main() -> u8 {
     return io.report(1, "almost-finished: can't use the terminal: {e}")
   }
 
-  if game.best_ticks is some(best) { Console.print("Best time: {format_time(best)}") }
+  if game.records.run_ticks() is some(best) { Console.print("Best time: {format_time(best)}") }
 
   match ending {
     :quit => 0

@@ -1,4 +1,5 @@
 // Plays a scene from a route, which is a list of what a player would do.
+import ./game { Game }
 import ./player { Move }
 import ./scene { Scene }
 import ./stages
@@ -86,4 +87,19 @@ pub table letter_for(move: Move) -> Str {
   :right => "d"
   :jump  => "w"
   :stomp => "s"
+}
+
+// The walkthrough of this stage, after standing still for long enough that it takes this many
+// ticks.
+pub fn keys_taking(index: Size, ticks: Size) -> List<Move?> {
+  keys = stage_keys(index)
+  List.filled<Move?>(ticks - keys.size, none) + keys
+}
+
+// Presses each key, if there is one, and lets a tick pass, without drawing anything.
+pub fn replay(edit game: Game, keys: [Move?]) {
+  for key in keys {
+    if key is some(move) { game.press(move) }
+    game.tick()
+  }
 }

@@ -35,7 +35,7 @@ fn handle_key(edit game: Game, key: Key) {
       and if game.mode is :title | :escaped { game == old game } else { is_at_start_of_stage(game) }
   }
 
-  claim game.best_ticks == (old game).best_ticks
+  claim game.records == (old game).records
 
   match if key is :char(letter) { Key.char(letter.lower_ascii()) } else { key } {
     :left | :char('a') => game.press(:left)

@@ -1,7 +1,6 @@
 // A Session runs the view with no terminal.
 import ./game { Mode }
 import ./pilot
-import ./player { Move }
 import ./scene { Scene }
 import ./stages
 import ./walkthrough
@@ -23,14 +22,6 @@ fn Sitting.play(edit self, keys: Str, ticks: Int = 0) {
   for _ in 0..ticks {
     @session.advance(tick_time)
     _ = @screen()
-  }
-}
-
-// Presses each key, if there is one, and lets a tick pass, without drawing anything.
-fn Game.replay(edit self, keys: [Move?]) {
-  for key in keys {
-    if key is some(move) { @press(move) }
-    @tick()
   }
 }
 
@@ -99,7 +90,7 @@ fn sitting_in(mode: Mode) -> Sitting {
     :paused => sitting.play("\rp")
     :escaped => {
       sitting.play("\r")
-      sitting.game.replay(pilot.game_keys())
+      pilot.replay(edit sitting.game, pilot.game_keys())
     }
   }
 
@@ -141,7 +132,7 @@ test "a sealed door is announced, until the stage is rolled back" {
   sitting.game.play()
   var scene = Scene.new(stages.all[4])
   too_much = pilot.follow(edit scene, pilot.parse(walkthrough.finishing_every_dependency))
-  sitting.game.replay(List.filled_by(4, pilot.stage_keys).join([]) + too_much)
+  pilot.replay(edit sitting.game, List.filled_by(4, pilot.stage_keys).join([]) + too_much)
   expect sitting.screen().contains("the door is sealed")
   sitting.play("r")
   expect not sitting.screen().contains("the door is sealed")
@@ -152,10 +143,79 @@ test "the ending shows the time, and the best time if that was quicker" {
   var sitting = Sitting.new()
   for (idle_ticks, verdict) in [(0, "your best so far"), (10, "Best 1:13.78")] {
     sitting.play("\r", idle_ticks)
-    sitting.game.replay(pilot.game_keys())
+    pilot.replay(edit sitting.game, pilot.game_keys())
     expect sitting.screen().contains(verdict)
   }
 
   expect sitting.screen().contains("Time 1:14.48")
   expect not sitting.screen().contains("P: help")
+}
+
+fn Sitting.top_border(edit self) -> Text { @screen().lines()[0] }
+
+// Returns the words of the first line on the screen that has this text, from there to its box's
+// edge.
+fn Sitting.row(edit self, start: Str) -> Text {
+  screen = @screen()
+  (_, some(rest)) = screen.cut_text("  {start}") else panic("there's no {start} in {screen}")
+  "{start}{rest.cut_text("│").0}".words().list().join(" ")
+}
+
+// Plays a run in which the steps take these times, and returns the split that each step showed.
+fn Sitting.run(edit self, times: [Size]) -> List<Text> {
+  var splits = List<Text>()
+  @play("\r")
+  for step, ticks in times {
+    keys = pilot.keys_taking(step, ticks)
+    split = @split()
+    pilot.replay(edit @game, keys[..ticks - 1])
+    expect @split() == split
+
+    pilot.replay(edit @game, keys[ticks - 1..])
+    splits.push(split)
+  }
+
+  splits
+}
+
+fn Sitting.split(edit self) -> Text {
+  border = @top_border()
+  border.words().filter(word => word.starts_with("+") or word.starts_with("-")).join(" ")
+}
+
+const even_run: List<Size> = [300, 300, 300, 300, 300, 300]
+
+test "a first run has no splits, and all of its times are records" {
+  var sitting = Sitting.new()
+  expect sitting.run(even_run) == ["", "", "", "", "", ""] and sitting.split() == ""
+  expect sitting.row("1 Welcome") == "1 Welcome 0:21.00 New record"
+  expect sitting.row("Time") == "Time 2:06.00 New record"
+  expect sitting.screen().count("0:21.00  New record") == 6
+}
+
+test "the border and the ending compare each door with the best run's" {
+  var sitting = Sitting.new()
+  _ = sitting.run(even_run)
+  expect sitting.run([310, 280, 300, 300, 300, 320])
+    == ["", "+0:00.70", "-0:00.70", "-0:00.70", "-0:00.70", "-0:00.70"]
+  expect sitting.row("1 Welcome") == "1 Welcome 0:21.70 +0:00.70"
+  expect sitting.row("2 Detecting") == "2 Detecting hardware 0:19.60 -0:00.70 New record"
+  expect sitting.row("5 Resolving") == "5 Resolving dependencies 0:21.00 -0:00.70"
+  expect sitting.row("6 Almost") == "6 Almost finished 0:22.40 +0:00.70"
+  expect sitting.row("Time") == "Time 2:06.70" and sitting.row("Best") == "Best 2:06.00"
+  expect sitting.screen().count("New record") == 1
+}
+
+test "a tie isn't a record, and a new best run is compared with the one that it beat" {
+  var sitting = Sitting.new()
+  _ = sitting.run(even_run)
+  expect sitting.run(even_run)[1..].all(split => split == "+0:00.00")
+  expect not sitting.screen().contains("New record")
+
+  _ = sitting.run([300, 300, 300, 300, 300, 299])
+  expect sitting.row("6 Almost") == "6 Almost finished 0:20.93 -0:00.07 New record"
+  expect sitting.row("Time") == "Time 2:05.93 New record" and sitting.split() == "-0:00.07"
+
+  _ = sitting.run(even_run)
+  expect sitting.split() == "+0:00.07"
 }

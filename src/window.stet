@@ -1,12 +1,17 @@
 // Paints the installer's window: the border, the clock, the field and any dialog on top of it.
 import extra/tui { Frame, Style }
 import ./draw { gray, ink, white, yellow }
-import ./game { Game, format_time }
+import ./game { Game, format_split, format_time }
 import ./player { field_columns, field_rows }
 import ./stages
 
 const columns = field_columns + 2
 const rows = field_rows + 2
+
+// This is clear of the longest title of a step.
+const status_column = 42
+
+const record_mark = "New record"
 
 const help = [
   "← →  or A, D    run, until the other arrow stops you ",
@@ -47,6 +52,10 @@ fn border(edit window: Frame, game: Game) {
   window.put(2, 0, " Step {game.stage_index + 1} of {stages.all.size}: {game.stage().title} ", bold)
   clock = " {format_time(game.ticks)} "
   window.put(columns - 2 - clock.size, 0, clock, bold)
+  if not game.doors.is_empty() and game.split(game.doors.size - 1) is some(split) {
+    window.put(status_column, 0, " {format_split(split)} ", bold)
+  }
+
   if game.mode is :playing { window.put(columns - 24, 0, " P: help ", ink(gray)) }
 
   if game.scene.is_door_sealed() {
@@ -71,22 +80,50 @@ fn dialog_lines(game: Game) -> List<Text> {
       + keys
       + ["", "[ Enter: I accept ]"]
     :paused => ["SETUP IS PAUSED", ""] + keys + ["", "[ Enter: Continue ]"]
-    :escaped => [
-      "YOU GOT OUT",
-      "",
-      "Time {format_time(game.ticks)}",
-      if game.best_ticks is some(best) and best < game.ticks {
-        "Best {format_time(best)}"
-      } else {
-        "That's your best so far."
-      },
-      "",
-      "Setup will continue without you.",
-      "Now installing update 1 of 4,096...",
-      "",
-      "[ Enter: Reinstall ]   [ Q: Quit ]",
-    ]
+    :escaped => run_ending(game)
   }
+}
+
+fn run_ending(game: Game) -> List<Text> {
+  steps = List.filled_by<List<Text>>(stages.all.size, step => {
+    ticks = game.step_ticks(step)
+    [
+      "{step + 1} {stages.all[step].title}",
+      format_time(ticks),
+      if game.split(step) is some(split) { format_split(split) } else { "" },
+      if game.is_step_record(step, ticks) { record_mark } else { "" },
+    ]
+  })
+
+  ["YOU GOT OUT", ""] + aligned(steps) + [
+    "",
+    "Time {format_time(game.ticks)}{if game.is_run_record() { "  {record_mark}" } else { "" }}",
+    if game.records.run_ticks() is some(best) and best < game.ticks {
+      "Best {format_time(best)}"
+    } else {
+      "That's your best so far."
+    },
+    "",
+    "Setup will continue without you.",
+    "Now installing update 1 of 4,096...",
+    "",
+    "[ Enter: Reinstall ]   [ Q: Quit ]",
+  ]
+}
+
+// Returns lines of one length, so that their columns still line up once they're centered.
+fn aligned(cells: [List<Text>]) -> List<Text> {
+  var lines = List.filled(cells.size, Text())
+  for column in 0..cells[0].size {
+    width = cells.map(row => row[column].size).max() else panic("there are no rows")
+    if width == 0 { continue }
+    for at, row in cells {
+      if column > 0 { lines[at].add("  ") }
+      lines[at].add(row[column].pad_end(width))
+    }
+  }
+
+  lines
 }
 
 // The first line is the heading.
