@@ -1,4 +1,4 @@
-// A run through the stages, against the clock.
+// A run through the stages, or an attempt at one of them, against the clock.
 import ./player { Move }
 import ./records { Records, Run, Spot, beats, loses_nothing }
 import ./scene { Scene, is_in_open_door, shrinks_only_after_warning, stands_only_on_floor }
@@ -11,6 +11,8 @@ pub type Mode = title | playing | paused | escaped
 
 pub type Game {
   pub readonly mode: Mode = :title,
+  // An attempt at one step ends at its door, and is never part of a run.
+  pub readonly is_practice: Bool = false,
   pub readonly stage_index: Size = 0,
   pub readonly scene: Scene,
   // The clock counts ticks, so a slow terminal doesn't cost the player any time.
@@ -20,26 +22,32 @@ pub type Game {
   // Where the cursor has been after each tick of this step.
   pub readonly trail: List<Spot> = [],
   pub readonly records: Records,
-  // The records as they stood when this run began, which its times are compared with.
+  // The records as they stood when this run or attempt began, which its times are compared with.
   pub readonly to_beat: Records,
 } where stage_index < stages.all.size
   claim stands_only_on_floor(@scene)
-  // **No floor goes without warning,** until a roll back, the next stage or the next run.
-  claim every method except [roll_back] {
+  // **No floor goes without warning,** until a roll back, the next stage, or a start of something
+  // new.
+  claim every method except [roll_back, practice, go_to_title] {
     shrinks_only_after_warning(old @scene, @scene)
       or @stage_index == old @stage_index + 1
       or (old @mode is :escaped and @mode is :playing)
   }
 
-  // Only a tick ends a stage or a run.
-  claim every method except [tick] {
-    old @mode is :escaped
-      or (@stage_index == old @stage_index and @ticks == old @ticks and @mode is not :escaped)
+  // Only a tick ends a stage or a run. The other exceptions each say when they start afresh.
+  claim every method except [tick, roll_back, practice, go_to_title] {
+    old @mode is :escaped or (is_undisturbed(old self, self) and @mode is not :escaped)
   }
 
   // **A run is played in order, on one clock.** Each of its ticks belongs to just one step.
-  claim @doors.size == @stage_index + (if @mode is :escaped { 1 } else { 0 })
-  claim @ticks == (if @stage_index == 0 { 0 } else { @doors[@stage_index - 1] }) + @trail.size
+  claim if @is_practice {
+    @doors.is_empty() and @ticks == @trail.size
+  } else {
+    @doors.size == @stage_index + (if @mode is :escaped { 1 } else { 0 })
+      and @ticks == (if @stage_index == 0 { 0 } else { @doors[@stage_index - 1] }) + @trail.size
+      and (@mode is not :escaped or @stage_index == 5)
+  }
+  claim if @mode is :title { not @is_practice and @stage_index == 0 and @ticks == 0 }
 
   // Only a tick earns a record, and none is ever lost.
   claim every method except [tick] { @records == old @records }
@@ -48,6 +56,8 @@ pub type Game {
 // Whether the bars, the folders and the clock are all just as they were.
 pub spec fn is_undisturbed(before: Game, after: Game) -> Bool {
   after.stage_index == before.stage_index
+    and after.is_practice == before.is_practice
+    and after.to_beat == before.to_beat
     and after.ticks == before.ticks
     and after.doors == before.doors
     and after.trail == before.trail
@@ -56,11 +66,27 @@ pub spec fn is_undisturbed(before: Game, after: Game) -> Bool {
     and after.scene.folders == before.scene.folders
 }
 
-pub fn Game.new(take records: Records = Records.new()) -> Game {
-  claim result.mode is :title and result.ticks == 0 and result.records == records
-  claim result.stage_index == 0 and is_at_start_of_stage(result)
+// Whether a run or an attempt is about to begin at this step, with nothing left over from another.
+pub spec fn is_fresh(game: Game, step: Int, is_practice: Bool) -> Bool {
+  game.stage_index == step
+    and game.is_practice == is_practice
+    and game.ticks == 0
+    and game.to_beat == game.records
+    and is_at_start_of_stage(game)
+}
 
-  Game { scene: Scene.new(stages.all[0]), records, to_beat: records }
+pub fn Game.new(records: Records = Records.new()) -> Game {
+  claim result.mode is :title and result.records == records
+  claim is_fresh(result, 0, is_practice: false)
+
+  fresh(records, :title, step: 0, is_practice: false)
+}
+
+fn fresh(take records: Records, mode: Mode, step: Size, is_practice: Bool) -> Game {
+  proved require mode is not :escaped and if is_practice { mode is not :title } else { step == 0 }
+
+  scene = Scene.new(stages.all[step])
+  Game { mode, is_practice, stage_index: step, scene, to_beat: copy records, records }
 }
 
 // Whether the bars, the folders, the door and the cursor are all as the stage lays them out.
@@ -89,17 +115,45 @@ pub fn Game.is_step_record(self, step: Size, ticks: Size) -> Bool {
   beats(ticks, @to_beat.step_ticks(step)) and @records.step_ticks(step) == ticks
 }
 
-// Starts a run, or resumes one that's paused.
+pub fn Game.is_open(self, step: Size) -> Bool { step == 0 or @records.steps[step - 1] is not none }
+
+// Starts a run, resumes what's paused, or has another go at what has ended.
 pub fn Game.play(edit self) {
   claim if old @mode is not :escaped { self == Game { ..old self, mode: :playing } }
   claim if old @mode is :escaped {
-    @ticks == 0 and @stage_index == 0 and is_at_start_of_stage(self)
+    is_fresh(self, if old @is_practice { old @stage_index } else { 0 }, old @is_practice)
   }
 
   claim @mode is :playing
 
-  if @mode is :escaped { self = Game.new(@records) }
+  if @mode is :escaped {
+    self = fresh(@records, :playing, if @is_practice { @stage_index } else { 0 }, @is_practice)
+  }
+
   @mode = :playing
+}
+
+pub fn Game.practice(edit self, step: Size) {
+  require step < stages.all.size
+  claim if old @mode is :title and (step == 0 or (old @records).steps[step - 1] is not none) {
+    @mode is :playing and is_fresh(self, step, is_practice: true)
+  } else {
+    self == old self
+  }
+
+  if @mode is :title and @is_open(step) {
+    self = fresh(@records, :playing, step, is_practice: true)
+  }
+}
+
+pub fn Game.go_to_title(edit self) {
+  claim if old @mode is :paused | :escaped {
+    @mode is :title and is_fresh(self, 0, is_practice: false)
+  } else {
+    self == old self
+  }
+
+  if @mode is :paused | :escaped { self = Game.new(@records) }
 }
 
 pub fn Game.pause(edit self) {
@@ -115,18 +169,29 @@ pub fn Game.press(edit self, move: Move) {
   if @mode is :playing { @scene.press(move) }
 }
 
-// Puts the stage back as it began.
+// Puts the stage back as it began. In practice, that's a fresh attempt.
 pub fn Game.roll_back(edit self) {
-  // **I can always get out.** All of the stage is restored, and the rest of the run is left alone.
-  claim self == Game { ..old self, scene: @scene }
+  // **I can always get out.** All of the stage is restored, and the rest of a run is left alone.
+  claim @mode == old @mode
+  claim if not old @is_practice { self == Game { ..old self, scene: @scene } }
   claim if @mode is :title | :escaped { self == old self } else { is_at_start_of_stage(self) }
+  claim if old @is_practice and @mode is :playing | :paused {
+    is_fresh(self, old @stage_index, is_practice: true)
+  }
 
-  if @mode is :playing | :paused { @scene = Scene.new(@stage()) }
+  if @mode is :title | :escaped { return }
+  if @is_practice {
+    self = fresh(@records, @mode, @stage_index, is_practice: true)
+  } else {
+    @scene = Scene.new(@stage())
+  }
 }
 
 pub fn Game.tick(edit self) {
   // **My score is the time that I played.** Every tick of play is counted, and no other is.
   claim @ticks == old @ticks + (if old @mode is :playing { 1 } else { 0 })
+
+  claim @is_practice == old @is_practice and @to_beat == old @to_beat
 
   // Nothing moves while the clock is stopped.
   claim if old @mode is not :playing { self == old self }
@@ -135,7 +200,7 @@ pub fn Game.tick(edit self) {
   claim if old @mode is :playing {
     if not is_in_open_door(ticked(old @scene)) {
       @mode is :playing and @stage_index == old @stage_index and @scene == ticked(old @scene)
-    } else if old @stage_index + 1 < stages.all.size {
+    } else if not @is_practice and old @stage_index + 1 < stages.all.size {
       @mode is :playing and @stage_index == old @stage_index + 1 and is_at_start_of_stage(self)
     } else {
       @mode is :escaped and @stage_index == old @stage_index and @scene == ticked(old @scene)
@@ -145,7 +210,7 @@ pub fn Game.tick(edit self) {
   // **A record is a time that I really played.** Only a door earns one, for the ticks that led to
   // it.
   claim if old @mode is :playing and is_in_open_door(ticked(old @scene)) {
-    @doors == old @doors + [@ticks] and is_recorded(old self, self)
+    (@is_practice or @doors == old @doors + [@ticks]) and is_recorded(old self, self)
   } else {
     @doors == old @doors and @records == old @records
   }
@@ -156,8 +221,13 @@ pub fn Game.tick(edit self) {
   @trail.push(Spot { x: u8(@scene.player.x), y: u8(@scene.player.y) })
   if not @scene.is_through_door() { return }
 
-  @doors.push(@ticks)
   @records.offer_step(@stage_index, @trail)
+  if @is_practice {
+    @mode = :escaped
+    return
+  }
+
+  @doors.push(@ticks)
   if @is_on_last_stage() {
     @mode = :escaped
     @records.offer_run(Run { doors: @doors })
@@ -171,7 +241,7 @@ pub fn Game.tick(edit self) {
 // Whether the records are as they should be, after a tick that took `before` through its door.
 spec fn is_recorded(before: Game, after: Game) -> Bool {
   (was, now) = (before.records, after.records)
-  is_run_over = before.stage_index == 5
+  is_run_over = not before.is_practice and before.stage_index == 5
   takes_run = is_run_over and (was.run is not some(best) or after.ticks < best.doors[5])
   (if takes_run { now.run is some(run) and run.doors == after.doors } else { now.run == was.run })
     and every step, record in was.steps {

@@ -103,3 +103,13 @@ pub fn replay(edit game: Game, keys: [Move?]) {
     game.tick()
   }
 }
+
+// The ticket's way through step 1, which takes 79 ticks. Each key comes just before its tick.
+pub fn quick_welcome() -> List<Move?> {
+  var keys = List.filled<Move?>(79, none)
+  for tick in [1, 28, 50] { keys[tick - 1] = Move.right }
+  for tick in [24, 30, 40, 46, 52, 69] { keys[tick - 1] = Move.jump }
+  for tick in [27, 43, 49] { keys[tick - 1] = Move.stomp }
+  keys[44 - 1] = Move.left
+  keys
+}

@@ -22,14 +22,20 @@ pub fn show(edit game: Game) {
 }
 
 fn handle_key(edit game: Game, key: Key) {
-  // Only R, and Enter at the ending, change a bar, a folder or the clock.
+  // Only R, and a key that leaves the title, a pause or an ending, change a bar, a folder or the
+  // clock.
   claim is_undisturbed(old game, game)
     or key is :char('r' | 'R')
     or (key is :enter and (old game).mode is :escaped)
+    or (key is :char('1'..='6') and (old game).mode is :title)
+    or (key is :char('t' | 'T') and (old game).mode is :paused | :escaped)
 
-  // **I can always get out.** R restores the stage at any point in a run, and does nothing else.
+  // **I can always get out.** R restores the stage at any point, and zeroes the clock only in
+  // practice.
   claim if key is :char('r' | 'R') {
-    game.ticks == (old game).ticks
+    game.ticks
+        == (if game.is_practice and game.mode is not :escaped { 0 } else { (old game).ticks })
+      and game.is_practice == (old game).is_practice
       and game.stage_index == (old game).stage_index
       and game.mode == (old game).mode
       and if game.mode is :title | :escaped { game == old game } else { is_at_start_of_stage(game) }
@@ -45,6 +51,8 @@ fn handle_key(edit game: Game, key: Key) {
     :char('r') => game.roll_back()
     :char('p') | :escape => if game.mode is :paused { game.play() } else { game.pause() }
     :enter => game.play()
+    :char(digit) if digit is '1'..='6' => game.practice(Int(digit) - Int('1'))
+    :char('t') => game.go_to_title()
     :char('q') => ui.quit()
     else => {}
   }

@@ -1,6 +1,7 @@
 // A Session runs the view with no terminal.
 import ./game { Mode }
 import ./pilot
+import ./player { Move }
 import ./scene { Scene }
 import ./stages
 import ./walkthrough
@@ -218,4 +219,90 @@ test "a tie isn't a record, and a new best run is compared with the one that it 
 
   _ = sitting.run(even_run)
   expect sitting.split() == "+0:00.07"
+}
+
+// Types each key, if there is one, and lets a tick pass.
+fn Sitting.follow(edit self, keys: [Move?]) {
+  for key in keys {
+    @play(if key is some(move) { pilot.letter_for(move) } else { "" }, 1)
+  }
+}
+
+// Returns what the title says of each step.
+fn Sitting.steps(edit self) -> List<Text> {
+  List.filled_by(6, step => {
+    name = "{step + 1} {stages.all[step].title}"
+    copy (@row(name)[name.size..].words().first() else panic("nothing follows {name}"))
+  })
+}
+
+test "with no records, the title has no times and only step 1 is open" {
+  var sitting = Sitting.new()
+  title = sitting.screen()
+  expect sitting.steps() == ["open", "locked", "locked", "locked", "locked", "locked"]
+  expect not title.contains("Best run") and not title.contains("Sum")
+
+  sitting.play(each("2", "3", "6", "0", "7", "t"), 3)
+  expect sitting.screen() == title
+}
+
+test "an attempt ends at its door, opens the next step, and is tried again by Enter" {
+  var sitting = Sitting.new()
+  sitting.play("1")
+  expect sitting.top_border().contains(" Practice ") and sitting.top_border().contains("0:00.00")
+
+  sitting.follow(pilot.quick_welcome())
+  sitting.play("r2", 5)
+  expect sitting.row("Time") == "Time 0:05.53 New record" and sitting.row("Best") == "Best 0:05.53"
+
+  sitting.play("\r", 20)
+  sitting.follow(pilot.quick_welcome())
+  expect sitting.row("Time") == "Time 0:06.93" and sitting.row("Best") == "Best 0:05.53"
+
+  sitting.play("T")
+  expect sitting.steps() == ["0:05.53", "open", "locked", "locked", "locked", "locked"]
+  sitting.play("32")
+  expect sitting.top_border().contains("Step 2 of 6") and sitting.top_border().contains("Practice")
+}
+
+test "a roll back costs its time in a run, and none in practice" {
+  var sitting = Sitting.new()
+  sitting.play("\r", 20)
+  sitting.play("prp")
+  sitting.follow(pilot.quick_welcome())
+  sitting.play("t1")
+  expect sitting.top_border().contains("Step 2 of 6") and not sitting.screen().contains("Practice")
+
+  sitting.play("pt")
+  expect sitting.steps()[0] == "0:06.93" and not sitting.screen().contains("Best run")
+
+  sitting.play("1", 20)
+  sitting.play("prp")
+  sitting.follow(pilot.quick_welcome())
+  sitting.play("t")
+  expect sitting.steps()[0] == "0:05.53"
+}
+
+test "practicing every step gives a sum, but never a best run" {
+  var sitting = Sitting.new()
+  for step in 0..6 {
+    expect not sitting.screen().contains("Sum")
+    sitting.play("{step + 1}")
+    pilot.replay(edit sitting.game, pilot.keys_taking(step, 300 + step))
+    sitting.play("t")
+  }
+
+  expect sitting.steps() == ["0:21.00", "0:21.07", "0:21.14", "0:21.21", "0:21.28", "0:21.35"]
+  expect sitting.row("Sum") == "Sum of bests 2:07.05" and not sitting.screen().contains("Best run")
+}
+
+test "a better last step in practice leaves the best run alone, and has no split" {
+  var sitting = Sitting.new()
+  _ = sitting.run(even_run)
+  sitting.play("t6")
+  pilot.replay(edit sitting.game, pilot.keys_taking(5, 280))
+  expect sitting.split() == ""
+
+  sitting.play("t")
+  expect sitting.row("Best run") == "Best run 2:06.00 Sum of bests 2:04.60"
 }

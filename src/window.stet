@@ -19,6 +19,7 @@ const help = [
   "↓    or S       stomp a ▼ task, even an empty one    ",
   "[+]             a folder: touch it to find more work ",
   "R roll back this step       P pause       Q quit     ",
+  "T title, from a pause or an ending                   ",
 ]
 
 pub fn fits(size: (Int, Int)) -> Bool { size.0 >= columns and size.1 >= rows }
@@ -52,6 +53,7 @@ fn border(edit window: Frame, game: Game) {
   window.put(2, 0, " Step {game.stage_index + 1} of {stages.all.size}: {game.stage().title} ", bold)
   clock = " {format_time(game.ticks)} "
   window.put(columns - 2 - clock.size, 0, clock, bold)
+  if game.is_practice { window.put(status_column, 0, " Practice ", bold) }
   if not game.doors.is_empty() and game.split(game.doors.size - 1) is some(split) {
     window.put(status_column, 0, " {format_split(split)} ", bold)
   }
@@ -77,18 +79,67 @@ fn dialog_lines(game: Game) -> List<Text> {
       "Climb the progress bars, and get out as fast as you can.",
       "",
     ]
+      + record_lines(game)
+      + [""]
       + keys
-      + ["", "[ Enter: I accept ]"]
-    :paused => ["SETUP IS PAUSED", ""] + keys + ["", "[ Enter: Continue ]"]
+      + ["", "[ Enter: I accept ]   [ 1-6: Practice a step ]"]
+    :paused => ["SETUP IS PAUSED", ""] + keys + [
+      "",
+      "At the title, 1-6 practice one step. In practice, R zeroes the clock.",
+      "",
+      "[ Enter: Continue ]   [ T: Title ]",
+    ]
+    :escaped if game.is_practice => practice_ending(game)
     :escaped => run_ending(game)
   }
+}
+
+fn step_name(step: Size) -> Text { "{step + 1} {stages.all[step].title}" }
+
+// The steps are in two columns, to leave room for the help.
+fn record_lines(game: Game) -> List<Text> {
+  half = stages.all.size / 2
+  var lines = aligned(List.filled_by<List<Text>>(half, step => [
+    step_name(step),
+    step_status(game, step),
+    "  {step_name(half + step)}",
+    step_status(game, half + step),
+  ]))
+
+  var totals = List<Text>()
+  if game.records.run_ticks() is some(best) { totals.push("Best run {format_time(best)}") }
+  if game.records.sum_of_steps() is some(sum) { totals.push("Sum of bests {format_time(sum)}") }
+  if not totals.is_empty() { lines.push(totals.join("      ")) }
+  lines
+}
+
+fn step_status(game: Game, step: Size) -> Text {
+  if game.records.step_ticks(step) is some(best) { return format_time(best) }
+  if game.is_open(step) { "open" } else { "locked" }
+}
+
+fn practice_ending(game: Game) -> List<Text> {
+  step = game.stage_index
+  best = game.records.step_ticks(step) else panic("a step that has been finished has a record")
+  [
+    "STEP {step + 1} IS DONE",
+    "",
+    time_line(game.ticks, game.is_step_record(step, game.ticks)),
+    "Best {format_time(best)}",
+    "",
+    "[ Enter: Try again ]   [ T: Title ]   [ Q: Quit ]",
+  ]
+}
+
+fn time_line(ticks: Size, is_record: Bool) -> Text {
+  "Time {format_time(ticks)}{if is_record { "  {record_mark}" } else { "" }}"
 }
 
 fn run_ending(game: Game) -> List<Text> {
   steps = List.filled_by<List<Text>>(stages.all.size, step => {
     ticks = game.step_ticks(step)
     [
-      "{step + 1} {stages.all[step].title}",
+      step_name(step),
       format_time(ticks),
       if game.split(step) is some(split) { format_split(split) } else { "" },
       if game.is_step_record(step, ticks) { record_mark } else { "" },
@@ -97,7 +148,7 @@ fn run_ending(game: Game) -> List<Text> {
 
   ["YOU GOT OUT", ""] + aligned(steps) + [
     "",
-    "Time {format_time(game.ticks)}{if game.is_run_record() { "  {record_mark}" } else { "" }}",
+    time_line(game.ticks, game.is_run_record()),
     if game.records.run_ticks() is some(best) and best < game.ticks {
       "Best {format_time(best)}"
     } else {
@@ -107,7 +158,7 @@ fn run_ending(game: Game) -> List<Text> {
     "Setup will continue without you.",
     "Now installing update 1 of 4,096...",
     "",
-    "[ Enter: Reinstall ]   [ Q: Quit ]",
+    "[ Enter: Reinstall ]   [ T: Title ]   [ Q: Quit ]",
   ]
 }
 
