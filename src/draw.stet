@@ -2,6 +2,7 @@
 import extra/tui { Color, Frame, Style }
 import ./folder { Folder }
 import ./player { Player }
+import ./records { Spot }
 import ./scene { Scene }
 import ./stage { Door }
 
@@ -30,9 +31,13 @@ pub fn clear(edit frame: Frame) {
   for row in 0..frame.rows { frame.put(0, row, " ".repeat(frame.columns), ink(white)) }
 }
 
+// Paint this before the field, so that it shows only where nothing else is.
+pub fn ghost(edit frame: Frame, at: Spot) {
+  frame.put(at.x, at.y, "▯", Style { ..ink(gray), dim: true })
+}
+
 // `ticks` is the clock, which warnings blink in time with.
 pub fn field(edit frame: Frame, scene: Scene, ticks: Size, door_sign: Str) {
-  clear(edit frame)
   bars(edit frame, scene, ticks)
   for folder in scene.folders { icon(edit frame, folder) }
   door(edit frame, scene.door, door_sign, scene.is_door_shut())

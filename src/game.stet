@@ -75,7 +75,7 @@ pub spec fn is_fresh(game: Game, step: Int, is_practice: Bool) -> Bool {
     and is_at_start_of_stage(game)
 }
 
-pub fn Game.new(records: Records = Records.new()) -> Game {
+pub fn Game.new(take records: Records = Records.new()) -> Game {
   claim result.mode is :title and result.records == records
   claim is_fresh(result, 0, is_practice: false)
 
@@ -113,6 +113,12 @@ pub fn Game.is_run_record(self) -> Bool {
 
 pub fn Game.is_step_record(self, step: Size, ticks: Size) -> Bool {
   beats(ticks, @to_beat.step_ticks(step)) and @records.step_ticks(step) == ticks
+}
+
+// Where the cursor of this step's record was after as many ticks, until it reached the door.
+pub fn Game.ghost(self) -> Spot? {
+  best = try @records.steps[@stage_index]
+  if 0 < @trail.size < best.size { best[@trail.size - 1] } else { none }
 }
 
 pub fn Game.is_open(self, step: Size) -> Bool { step == 0 or @records.steps[step - 1] is not none }

@@ -10,16 +10,20 @@ import ./view
 // Climb out of an endless installation, on the filled parts of its progress bars.
 data Options is cli.Cli {}
 
+data App { game: Game, shows_ghost: Bool = true }
+
 // How long the program has to finish after a signal such as SIGTERM.
 const time_to_stop = 5s
 
 // Takes over the terminal, runs the view until it ends, and then puts the terminal back.
-fn run_on_screen(edit game: Game) -> ui.Ending {
+fn run_on_screen(edit app: App) -> ui.Ending {
   (ending, received) = terminal.full_screen(time_to_stop, screen => with ScreenIo = screen.io() {
     ui.run(
-      edit game,
+      edit app,
       ui.Options { uses_mouse: false },
-      (edit draft, edit provider) => with ui.View = edit provider { view.show(edit draft) },
+      (edit draft, edit provider) => with ui.View = edit provider {
+        view.show(edit draft.game, edit draft.shows_ghost)
+      },
     )
   })
 
@@ -30,12 +34,12 @@ fn run_on_screen(edit game: Game) -> ui.Ending {
 
 fn main() -> u8 {
   _ = cli.read<Options>("almost-finished") catch e { return cli.report(e) }
-  var game = Game.new()
-  ending = run_on_screen(edit game) catch e {
+  var app = App { game: Game.new() }
+  ending = run_on_screen(edit app) catch e {
     return io.report(1, "almost-finished: can't use the terminal: {e}")
   }
 
-  if game.records.run_ticks() is some(best) { Console.print("Best time: {format_time(best)}") }
+  if app.game.records.run_ticks() is some(best) { Console.print("Best time: {format_time(best)}") }
 
   match ending {
     :quit => 0

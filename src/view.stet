@@ -5,10 +5,10 @@ import ./game { Game, is_at_start_of_stage, is_undisturbed, tick_time }
 import ./window
 
 // This runs again after every key or timer, so it changes the state only inside a handler.
-pub fn show(edit game: Game) {
+pub fn show(edit game: Game, edit shows_ghost: Bool) {
   ui.intercept_keys(event => {
     :key(key, :plain) = event else return false
-    handle_key(edit game, key)
+    if key is :char('g' | 'G') { shows_ghost = not shows_ghost } else { handle_key(edit game, key) }
     true
   })
 
@@ -17,7 +17,7 @@ pub fn show(edit game: Game) {
       if window.fits((columns, rows)) { game.tick() } else { game.pause() }
     }
 
-    ui.canvas((edit frame) => window.paint(edit frame, game))
+    ui.canvas((edit frame) => window.paint(edit frame, game, shows_ghost))
   })
 }
 

@@ -1,4 +1,6 @@
 // A Session runs the view with no terminal.
+import extra/tui { Frame, Style }
+import ./draw
 import ./game { Mode }
 import ./pilot
 import ./player { Move }
@@ -6,15 +8,19 @@ import ./scene { Scene }
 import ./stages
 import ./walkthrough
 
-type Sitting { game: Game, session: ui.Session }
+type Sitting { game: Game, session: ui.Session, shows_ghost: Bool = true }
 
 fn Sitting.new() -> Sitting {
   Sitting { game: Game.new(), session: ui.Session.new((80, 24)) }
 }
 
-fn Sitting.screen(edit self) -> Text {
-  @session.render((edit provider) => with ui.View = edit provider { show(edit @game) }).text()
+fn Sitting.frame(edit self) -> Frame {
+  @session.render((edit provider) => with ui.View = edit provider {
+    show(edit @game, edit @shows_ghost)
+  })
 }
+
+fn Sitting.screen(edit self) -> Text { @frame().text() }
 
 // Types the keys, and then lets this many ticks pass.
 fn Sitting.play(edit self, keys: Str, ticks: Int = 0) {
@@ -305,4 +311,127 @@ test "a better last step in practice leaves the best run alone, and has no split
 
   sitting.play("t")
   expect sitting.row("Best run") == "Best run 2:06.00 Sum of bests 2:04.60"
+}
+
+// Returns the column and row of the field that this glyph is in, if it's anywhere.
+fn Sitting.place_of(edit self, glyph: Char) -> (Int, Int)? {
+  screen = @screen()
+  for row, line in screen.lines() {
+    if line.char_list().find(glyph) is some(column) { return (column - 1, row - 1) }
+  }
+
+  none
+}
+
+// At the title, with a record for step 1.
+fn sitting_with_ghost() -> Sitting {
+  var sitting = Sitting.new()
+  sitting.play("1")
+  pilot.replay(edit sitting.game, pilot.quick_welcome())
+  sitting.play("t")
+  sitting
+}
+
+test "the ghost retraces the best time, touches nothing, and starts again with each attempt" {
+  var sitting = sitting_with_ghost()
+  sitting.play("1", 10)
+  expect sitting.place_of('▮') == (3, 19) and sitting.place_of('▯') == (13, 19)
+  expect sitting.frame().runs()[20].any(run => run.text == "▯" and run.style.dim)
+
+  sitting.play("p", 5)
+  sitting.play("p")
+  expect sitting.place_of('▯') == (13, 19)
+
+  sitting.play("", 69)
+  expect sitting.place_of('▯') is none and sitting.screen().contains("readme.txt 3/6")
+  sitting.play("", 1)
+  expect sitting.top_border().contains("0:05.60") and sitting.game.mode is :playing
+
+  sitting.play("r")
+  expect sitting.top_border().contains("0:00.00")
+  sitting.play("", 10)
+  expect sitting.place_of('▯') == (13, 19)
+}
+
+test "a roll back in a run doesn't restart the ghost, and the next step does" {
+  var sitting = sitting_with_ghost()
+  sitting.play("2")
+  pilot.replay(edit sitting.game, pilot.stage_keys(1))
+  sitting.play("t\r", 10)
+  sitting.play("r")
+  expect sitting.top_border().contains("0:00.70")
+  sitting.play("", 1)
+  expect sitting.place_of('▯') == (14, 19)
+
+  pilot.replay(edit sitting.game, pilot.quick_welcome())
+  sitting.play("", 5)
+  expect sitting.top_border().contains("Step 2") and sitting.place_of('▯') == (8, 19)
+}
+
+test "there's no ghost without a record, and G hides one until it's pressed again" {
+  var first = Sitting.new(), sitting = sitting_with_ghost()
+  first.play("\r", 10)
+  expect first.place_of('▯') is none
+
+  sitting.play("1", 10)
+  sitting.play(each("g", "G"))
+  expect sitting.place_of('▯') is none
+  sitting.play("pt\r", 10)
+  expect sitting.place_of('▯') is none
+  sitting.play("g")
+  expect sitting.place_of('▯') == (13, 19)
+}
+
+test "the title and the pause both give the new keys" {
+  var sitting = sitting_in(each(Mode.title, Mode.paused))
+  expect sitting.screen().contains("G hide or show the ghost    T title, from a pause")
+  expect sitting.screen().contains("1-6")
+}
+
+// The player races the walkthrough with the same keys, seven ticks late.
+test "the ghost is where the cursor was at that tick, if that's blank, and changes no other cell" {
+  set_time_limit(120s)
+  step = each(0..6)
+  keys = pilot.stage_keys(step)
+  var haunted = Sitting.new(), places = List<(Int, Int)>()
+  haunted.play("\r")
+  for before in 0..step {
+    pilot.replay(edit haunted.game, pilot.keys_taking(before, 400))
+  }
+
+  // This one plays the same step with no record for it.
+  var alone = Sitting { game: haunted.game, session: ui.Session.new((80, 24)) }
+  alone.play("pt{step + 1}")
+  haunted.play("pt{step + 1}")
+  for key in keys {
+    pilot.replay(edit haunted.game, [key])
+    places.push((haunted.game.scene.player.x, haunted.game.scene.player.y))
+  }
+
+  haunted.play("\r")
+  var sightings = 0
+  for tick, key in pilot.keys_taking(step, keys.size + 7)[..keys.size + 6] {
+    haunted.follow([key])
+    alone.follow([key])
+    var expected = alone.screen().lines().map(line => line.char_list())
+    if tick + 1 < keys.size {
+      edit cell = expected[places[tick].1 + 1][places[tick].0 + 1]
+      if cell == ' ' and not is_in_caption(alone.game.scene, places[tick]) {
+        cell = '▯'
+        sightings += 1
+      }
+    }
+
+    expect haunted.screen().lines().map(line => line.char_list()) == expected
+  }
+
+  expect sightings > keys.size / 2
+}
+
+// Whether this cell is a space between the words of a bar's caption or a folder's name.
+fn is_in_caption(scene: Scene, at: (Int, Int)) -> Bool {
+  var frame = Frame.new((78, 22))
+  for row in 0..22 { frame.put(0, row, "?".repeat(78), Style {}) }
+  draw.field(edit frame, scene, ticks: 0, door_sign: "NEXT")
+  frame.text().lines()[at.1].char_list()[at.0] == ' '
 }

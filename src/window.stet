@@ -19,12 +19,12 @@ const help = [
   "↓    or S       stomp a ▼ task, even an empty one    ",
   "[+]             a folder: touch it to find more work ",
   "R roll back this step       P pause       Q quit     ",
-  "T title, from a pause or an ending                   ",
+  "G hide or show the ghost    T title, from a pause    ",
 ]
 
 pub fn fits(size: (Int, Int)) -> Bool { size.0 >= columns and size.1 >= rows }
 
-pub fn paint(edit screen: Frame, game: Game) {
+pub fn paint(edit screen: Frame, game: Game, shows_ghost: Bool) {
   draw.clear(edit screen)
   if not fits((screen.columns, screen.rows)) {
     screen.put(0, 0, "Not enough space to install.", ink(white))
@@ -33,6 +33,8 @@ pub fn paint(edit screen: Frame, game: Game) {
   }
 
   var field = Frame.new((field_columns, field_rows))
+  draw.clear(edit field)
+  if shows_ghost and game.ghost() is some(spot) { draw.ghost(edit field, spot) }
   draw.field(
     edit field,
     game.scene,

@@ -216,6 +216,7 @@ fn check_border(sight: Sight, game: Game, ticks: Int) {
 type Watcher {
   game: Game,
   session: ui.Session,
+  shows_ghost: Bool = true,
   ticks: Int = 0,
   // For each tick since the stage began or was rolled back, a reading of each bar.
   history: List<List<Reading>> = [],
@@ -240,7 +241,7 @@ fn Watcher.new(stage_index: Size, size: (Int, Int) = (80, 24)) -> Watcher {
 
 fn Watcher.look(edit self) -> Sight {
   Sight.new(@session.render((edit provider) => with ui.View = edit provider {
-    view.show(edit @game)
+    view.show(edit @game, edit @shows_ghost)
   }))
 }
 
