@@ -1,4 +1,5 @@
 // The player's best run, and their best time for each step. Times are counted in ticks.
+import bytes { Bytes }
 import ./stages
 
 // A cell of the field.
@@ -17,6 +18,8 @@ pub type Records { pub readonly run: Run?, pub readonly steps: List<Trail?> }
   where steps.size == stages.all.size
   // **A record is never lost,** or replaced by a slower one.
   claim every method { loses_nothing(old self, self) }
+
+pub Records is Bytes { is_saved = true }
 
 // Whether each of the records in `before` is matched or bettered in `after`.
 pub spec fn loses_nothing(before: Records, after: Records) -> Bool {
