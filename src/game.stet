@@ -1,6 +1,6 @@
 // A run through the stages, or an attempt at one of them, against the clock.
 import ./player { Move }
-import ./records { Records, Run, Spot, beats, loses_nothing }
+import ./records { Records, Run, Spot, beats, is_merge_of, loses_nothing }
 import ./scene { Scene, is_in_open_door, shrinks_only_after_warning, stands_only_on_floor }
 import ./stage { Stage }
 import ./stages
@@ -49,8 +49,8 @@ pub type Game {
   }
   claim if @mode is :title { not @is_practice and @stage_index == 0 and @ticks == 0 }
 
-  // Only a tick earns a record, and none is ever lost.
-  claim every method except [tick] { @records == old @records }
+  // Only a tick or another game changes a record, and none is ever lost.
+  claim every method except [tick, learn] { @records == old @records }
   claim every method { loses_nothing(old @records, @records) }
 
 // Whether the bars, the folders and the clock are all just as they were.
@@ -193,6 +193,16 @@ pub fn Game.roll_back(edit self) {
   }
 }
 
+// Takes in the better times that another game has saved.
+pub fn Game.learn(edit self, saved: Records) {
+  claim self == Game { ..old self, records: @records }
+    and is_merge_of(saved, old @records, @records)
+
+  var records = copy saved
+  records.merge(@records)
+  @records = records
+}
+
 pub fn Game.tick(edit self) {
   // **My score is the time that I played.** Every tick of play is counted, and no other is.
   claim @ticks == old @ticks + (if old @mode is :playing { 1 } else { 0 })
@@ -236,6 +246,8 @@ pub fn Game.tick(edit self) {
   @doors.push(@ticks)
   if @is_on_last_stage() {
     @mode = :escaped
+
+    // allow(slow-guard): it looks at six numbers, once in a run.
     @records.offer_run(Run { doors: @doors })
   } else {
     @stage_index += 1

@@ -5,12 +5,15 @@ import screen_io { ScreenIo }
 import terminal
 import extra/term_ui as ui
 import ./game { Game, format_time }
+import ./keeper { Keeper, find_place }
 import ./view
 
 // Climb out of an endless installation, on the filled parts of its progress bars.
-data Options is cli.Cli {}
+data Options is cli.Cli {
+  records: cli.File?,  // keep the records in this file
+}
 
-data App { game: Game, shows_ghost: Bool = true }
+data App { game: Game, shows_ghost: Bool = true, keeper: Keeper }
 
 // How long the program has to finish after a signal such as SIGTERM.
 const time_to_stop = 5s
@@ -22,7 +25,7 @@ fn run_on_screen(edit app: App) -> ui.Ending {
       edit app,
       ui.Options { uses_mouse: false },
       (edit draft, edit provider) => with ui.View = edit provider {
-        view.show(edit draft.game, edit draft.shows_ghost)
+        view.show(edit draft.game, edit draft.shows_ghost, edit draft.keeper)
       },
     )
   })
@@ -33,13 +36,21 @@ fn run_on_screen(edit app: App) -> ui.Ending {
 }
 
 fn main() -> u8 {
-  _ = cli.read<Options>("almost-finished") catch e { return cli.report(e) }
-  var app = App { game: Game.new() }
+  options = cli.read<Options>("almost-finished") catch e { return cli.report(e) }
+  (record_keeper, records) = Keeper.open(find_place(options.records))
+  var app = App { game: Game.new(records), keeper: record_keeper }
   ending = run_on_screen(edit app) catch e {
     return io.report(1, "almost-finished: can't use the terminal: {e}")
   }
 
+  if app.keeper.status is :unsaved(_) { app.keeper.save(edit app.game) }
   if app.game.records.run_ticks() is some(best) { Console.print("Best time: {format_time(best)}") }
+  match app.keeper.status {
+    :saved => {}
+    :unreadable(why) =>
+      io.print_error("almost-finished: the records can't be read, and weren't saved: {why}")
+    :unsaved(why) => io.print_error("almost-finished: the records weren't saved: {why}")
+  }
 
   match ending {
     :quit => 0

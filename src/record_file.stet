@@ -10,10 +10,10 @@ const heading = "Almost Finished Installing: records\n"
 // Play stands still during a save, so it doesn't wait for ever on a game that's stuck in its own.
 const patience = 2s
 
-pub data NotRecords {}
+pub data NotRecords { path: Text }
 
 NotRecords is Shown {
-  fn text(self) -> LogLine { "the file is damaged, or isn't a file of records" }
+  fn text(self) -> LogLine { "{@path}: it's damaged, or isn't a file of records" }
 }
 
 fn encode(records: Records) -> List<u8> {
@@ -32,13 +32,13 @@ fn decode(contents: [u8]) -> Records? {
 pub fn load(path: Path) -> Records {
   claim never uses files except [files.read]
 
-  file = io.open(path) catch io.Error { reason: :missing | :not_folder, .. } {
-    return Records.new()
-  }
+  stat = io.stat(path) else return Records.new()
 
-  // Some other file may be far too large to read.
-  if file.read_exact(0, heading.size) != heading.bytes { fail NotRecords {} }
-  decode(file.read_all()) else fail NotRecords {}
+  // A pipe would keep the game waiting, and some other file may be far too large to read.
+  if stat.kind is not :file { fail NotRecords { path: path.display() } }
+  file = io.open(path)
+  if file.read_exact(0, heading.size) != heading.bytes { fail NotRecords { path: file.name } }
+  decode(file.read_all()) else fail NotRecords { path: file.name }
 }
 
 // Adds these records to those in the file, which is in `folder`, and returns all that it then
@@ -46,33 +46,39 @@ pub fn load(path: Path) -> Records {
 pub fn save(folder: Path, path: Path, records: Records) -> Records {
   claim never uses files except [io.make_folders, io.update]
 
-  io.make_folders(folder)
+  update(path, records) catch io.Error { reason: :missing, .. } {
+    io.make_folders(folder)
+    update(path, records)
+  }
+}
+
+fn update(path: Path, records: Records) -> Records {
   var saved = Records.new()
   io.update(path, wait: patience, contents => {
-    saved = merged(contents, records)
+    saved = merged(contents, records) else fail NotRecords { path: path.display() }
     encode(saved)
   })
 
   saved
 }
 
-// What the file should hold after a save, given what it holds now.
-fn merged(contents: [u8]?, ours: Records) -> Records {
+// What the file should hold after a save, given what it holds now, or none if that can't be read.
+fn merged(contents: [u8]?, ours: Records) -> Records? {
   // **A saved record is never lost,** and a file that can't be read is never replaced.
   claim match contents {
-    none => succeeds and result == ours
+    none => result == ours
     some(had) => if decode(had) is some(theirs) {
-      succeeds
-        and is_merge_of(theirs, ours, result)
-        and loses_nothing(theirs, result)
-        and loses_nothing(ours, result)
+      result is some(kept)
+        and is_merge_of(theirs, ours, kept)
+        and loses_nothing(theirs, kept)
+        and loses_nothing(ours, kept)
     } else {
-      fails
+      result is none
     }
   }
 
   had = contents else return ours
-  var all = decode(had) else fail NotRecords {}
+  var all = try decode(had)
   all.merge(ours)
   all
 }

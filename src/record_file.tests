@@ -33,8 +33,8 @@ test "a save keeps the file's better times, and its ghost in a tie" {
 
 fn expect_refused(contents: [u8]) {
   Fs.files["records"] = contents
-  expect load("records") fails NotRecords {}
-  expect save(".", "records", records_of([(0, 1)])) fails NotRecords {}
+  expect load("records") fails NotRecords { .. }
+  expect save(".", "records", records_of([(0, 1)])) fails NotRecords { .. }
   expect Fs.files["records"] == contents
 }
 

@@ -1,6 +1,8 @@
 // The player's best run, and their best time for each step. Times are counted in ticks.
 import bytes { Bytes }
-import ./stages
+
+// This is part of the file's format, so another stage would need a new version of it.
+const step_count = 6
 
 // A cell of the field.
 pub data Spot { x: u8, y: u8 }
@@ -10,12 +12,12 @@ pub data Spot { x: u8, y: u8 }
 pub type Trail = List<Spot> where it.size > 0
 
 // What the clock said at each door of a finished run. A step's time is the gap between two doors.
-pub data Run { doors: List<Size> } where doors.size == stages.all.size and doors.is_sorted()
+pub data Run { doors: List<Size> } where doors.size == step_count and doors.is_sorted()
 
-pub fn Run.ticks(self) -> Size { @doors[stages.all.size - 1] }
+pub fn Run.ticks(self) -> Size { @doors[step_count - 1] }
 
 pub type Records { pub readonly run: Run?, pub readonly steps: List<Trail?> }
-  where steps.size == stages.all.size
+  where steps.size == step_count
   // **A record is never lost,** or replaced by a slower one.
   claim every method { loses_nothing(old self, self) }
 
@@ -56,7 +58,7 @@ pub spec fn is_merge_of(held: Records, offered: Records, kept: Records) -> Bool 
 pub fn Records.new() -> Records {
   claim result.run is none and every record in result.steps { record is none }
 
-  Records { run: none, steps: List.filled<Trail?>(stages.all.size, none) }
+  Records { run: none, steps: List.filled<Trail?>(step_count, none) }
 }
 
 pub fn Records.run_ticks(self) -> Size? { @run?.ticks() }
@@ -80,7 +82,7 @@ pub fn Records.offer_run(edit self, run: Run) {
 }
 
 pub fn Records.offer_step(edit self, step: Size, trail: Trail) {
-  require step < stages.all.size
+  require step < step_count
   claim is_better_trail((old @steps)[step], trail, @steps[step]) and @run == old @run
   claim every other, record in old @steps { other == step or @steps[other] == record }
 

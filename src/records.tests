@@ -1,3 +1,7 @@
+import ./stages
+
+expect step_count == stages.all.size
+
 // A trail that stays in this column, which tells it from another of the same time.
 fn trail(ticks: Size, x: u8 = 0) -> Trail { List.filled(ticks, Spot { x, y: 0 }) }
 

@@ -2,10 +2,11 @@
 import extra/term_ui as ui
 import extra/tui { Key }
 import ./game { Game, is_at_start_of_stage, is_undisturbed, tick_time }
+import ./keeper { Keeper }
 import ./window
 
 // This runs again after every key or timer, so it changes the state only inside a handler.
-pub fn show(edit game: Game, edit shows_ghost: Bool) {
+pub fn show(edit game: Game, edit shows_ghost: Bool, edit keeper: Keeper) {
   ui.intercept_keys(event => {
     :key(key, :plain) = event else return false
     if key is :char('g' | 'G') { shows_ghost = not shows_ghost } else { handle_key(edit game, key) }
@@ -14,11 +15,20 @@ pub fn show(edit game: Game, edit shows_ghost: Bool) {
 
   ui.with_size((columns, rows) => {
     if game.mode is :playing and ui.every("tick", tick_time) {
-      if window.fits((columns, rows)) { game.tick() } else { game.pause() }
+      if window.fits((columns, rows)) { tick(edit game, edit keeper) } else { game.pause() }
     }
 
-    ui.canvas((edit frame) => window.paint(edit frame, game, shows_ghost))
+    ui.canvas((edit frame) => window.paint(edit frame, game, shows_ghost, keeper.status))
   })
+}
+
+// A record is saved before the window shows it. The clock counts ticks, so the wait costs no time.
+fn tick(edit game: Game, edit keeper: Keeper) {
+  claim if game.records != (old game).records { Keeper.save called }
+
+  before = copy game.records
+  game.tick()
+  if game.records != before { keeper.save(edit game) }
 }
 
 fn handle_key(edit game: Game, key: Key) {

@@ -1,22 +1,30 @@
 // A Session runs the view with no terminal.
+import io
+import system { FakeDisk }
 import extra/tui { Frame, Style }
 import ./draw
 import ./game { Mode }
+import ./keeper { Place }
 import ./pilot
 import ./player { Move }
+import ./records { Records, Run, Spot }
 import ./scene { Scene }
 import ./stages
 import ./walkthrough
 
-type Sitting { game: Game, session: ui.Session, shows_ghost: Bool = true }
+with Fs, Disk, FileInfo, FileControl = FakeDisk.new()
 
-fn Sitting.new() -> Sitting {
-  Sitting { game: Game.new(), session: ui.Session.new((80, 24)) }
+type Sitting { game: Game, session: ui.Session, shows_ghost: Bool = true, keeper: Keeper }
+
+// Starts the game on the records in this folder.
+fn Sitting.new(folder: Path = "data") -> Sitting {
+  (keeper, records) = Keeper.open(Place { folder, file: "{folder}/records" })
+  Sitting { game: Game.new(records), session: ui.Session.new((80, 24)), keeper }
 }
 
 fn Sitting.frame(edit self) -> Frame {
   @session.render((edit provider) => with ui.View = edit provider {
-    show(edit @game, edit @shows_ghost)
+    show(edit @game, edit @shows_ghost, edit @keeper)
   })
 }
 
@@ -400,7 +408,7 @@ test "the ghost is where the cursor was at that tick, if that's blank, and chang
   }
 
   // This one plays the same step with no record for it.
-  var alone = Sitting { game: haunted.game, session: ui.Session.new((80, 24)) }
+  var alone = Sitting { ..Sitting.new("other"), game: haunted.game }
   alone.play("pt{step + 1}")
   haunted.play("pt{step + 1}")
   for key in keys {
@@ -434,4 +442,101 @@ fn is_in_caption(scene: Scene, at: (Int, Int)) -> Bool {
   for row in 0..22 { frame.put(0, row, "?".repeat(78), Style {}) }
   draw.field(edit frame, scene, ticks: 0, door_sign: "NEXT")
   frame.text().lines()[at.1].char_list()[at.0] == ' '
+}
+
+// Plays these keys, and lets the view see only the last tick, which is the one that saves.
+fn Sitting.finish(edit self, keys: [Move?]) {
+  pilot.replay(edit @game, keys[..keys.size - 1])
+  @follow(keys[keys.size - 1..])
+}
+
+test "a record is in the file as soon as its door is reached, though the run goes on" {
+  run_as_written()
+  var first = Sitting.new()
+  first.play("\r")
+  first.finish(pilot.quick_welcome())
+
+  var second = Sitting.new()
+  expect second.steps() == ["0:05.53", "open", "locked", "locked", "locked", "locked"]
+  second.play("1", 10)
+  expect second.place_of('▯') == (13, 19)
+}
+
+test "a time that another game has bettered isn't called a record" {
+  run_as_written()
+  var first = Sitting.new(), second = Sitting.new()
+  first.play("1")
+  first.finish(pilot.quick_welcome())
+  second.play("1", 20)
+  second.finish(pilot.quick_welcome())
+  expect second.row("Time") == "Time 0:06.93" and second.row("Best") == "Best 0:05.53"
+}
+
+test "the window says that a save failed, wherever the player goes, until one works" {
+  run_as_written()
+  var sitting = Sitting.new()
+  Fs.free_bytes = 0
+  sitting.play("\r")
+  for step in 0..6 {
+    sitting.finish(pilot.stage_keys(step))
+    expect sitting.screen().contains("wasn't saved")
+  }
+
+  for key in ["\r", "p", "t", "1"] {
+    sitting.play(key)
+    expect sitting.screen().count("wasn't saved") == 1
+  }
+
+  Fs.free_bytes = 1_000_000
+  sitting.finish(pilot.quick_welcome())
+  expect not sitting.screen().contains("saved")
+  expect Sitting.new().game.records == sitting.game.records
+}
+
+test "a file that goes bad during a game is left alone, and so is one that was bad at its start" {
+  run_as_written()
+  var early = Sitting.new()
+  Fs.write_file("data/records", "shopping list")
+  var late = Sitting.new()
+  early.play("1")
+  early.finish(pilot.quick_welcome())
+  expect early.screen().contains("wasn't saved")
+    and Fs.files["data/records"] == "shopping list".bytes
+
+  io.remove("data/records")
+  late.play("1")
+  late.finish(pilot.quick_welcome())
+  late.play("t")
+  expect late.screen().contains("records can't be read") and Fs.files.is_empty()
+}
+
+test "every dialog fits inside the field, even with times of over an hour" {
+  set_time_limit(120s)
+  var records = Records.new()
+  for step in 0..6 {
+    records.offer_step(step, List.filled(90_000, Spot { x: 3, y: 19 }))
+  }
+
+  records.offer_run(Run { doors: List.filled_by(6, step => 90_000 * (step + 1)) })
+
+  var sitting = Sitting { ..Sitting.new(), game: Game.new(records) }
+  expect sitting.is_boxed()
+    and sitting.row("Best run") == "Best run 630:00.00 Sum of bests 630:00.00"
+  sitting.play("\rp")
+  expect sitting.is_boxed()
+
+  sitting.play("p")
+  pilot.replay(edit sitting.game, List.filled_by(4, pilot.stage_keys).join([]))
+  expect sitting.top_border().contains(" Resolving dependencies ─")
+    and sitting.top_border().contains("P: help")
+  expect sitting.split().starts_with("-419:")
+
+  pilot.replay(edit sitting.game, pilot.stage_keys(4) + pilot.stage_keys(5))
+  expect sitting.is_boxed() and sitting.screen().count("New record") == 7
+}
+
+// Whether the corners of both the window and a dialog are on the screen.
+fn Sitting.is_boxed(edit self) -> Bool {
+  screen = @screen()
+  ["┌", "┐", "└", "┘"].all(corner => screen.count(corner) == 2)
 }

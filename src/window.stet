@@ -2,6 +2,7 @@
 import extra/tui { Frame, Style }
 import ./draw { gray, ink, white, yellow }
 import ./game { Game, format_split, format_time }
+import ./keeper { Status }
 import ./player { field_columns, field_rows }
 import ./stages
 
@@ -24,7 +25,7 @@ const help = [
 
 pub fn fits(size: (Int, Int)) -> Bool { size.0 >= columns and size.1 >= rows }
 
-pub fn paint(edit screen: Frame, game: Game, shows_ghost: Bool) {
+pub fn paint(edit screen: Frame, game: Game, shows_ghost: Bool, saving: Status) {
   draw.clear(edit screen)
   if not fits((screen.columns, screen.rows)) {
     screen.put(0, 0, "Not enough space to install.", ink(white))
@@ -35,18 +36,25 @@ pub fn paint(edit screen: Frame, game: Game, shows_ghost: Bool) {
   var field = Frame.new((field_columns, field_rows))
   draw.clear(edit field)
   if shows_ghost and game.ghost() is some(spot) { draw.ghost(edit field, spot) }
+  if saving is :unsaved(_) and game.mode is not :title { unsaved_notice(edit field) }
   draw.field(
     edit field,
     game.scene,
     game.ticks,
     door_sign: if game.is_on_last_stage() { "EXIT" } else { "NEXT" },
   )
-  dialog(edit field, dialog_lines(game))
+  dialog(edit field, dialog_lines(game, saving))
 
   var window = Frame.new((columns, rows))
   border(edit window, game)
   window.put_frame(1, 1, field)
   screen.put_frame((screen.columns - columns) / 2, (screen.rows - rows) / 2, window)
+}
+
+// No stage uses this corner, and only the title's dialog reaches it.
+fn unsaved_notice(edit field: Frame) {
+  notice = " Your new record wasn't saved. "
+  field.put(field.columns - 1 - notice.size, 0, notice, Style { ..ink(yellow), reverse: true })
 }
 
 fn border(edit window: Frame, game: Game) {
@@ -70,17 +78,13 @@ fn border(edit window: Frame, game: Game) {
   }
 }
 
-fn dialog_lines(game: Game) -> List<Text> {
+fn dialog_lines(game: Game, saving: Status) -> List<Text> {
   keys: List<Text> = help.map(line => "{line}")
   match game.mode {
     :playing => []
-    :title => [
-      "ALMOST FINISHED INSTALLING",
-      "",
-      "You are a cursor, and you have waited long enough.",
-      "Climb the progress bars, and get out as fast as you can.",
-      "",
-    ]
+    :title => ["ALMOST FINISHED INSTALLING", ""]
+      + introduction(saving)
+      + [""]
       + record_lines(game)
       + [""]
       + keys
@@ -93,6 +97,24 @@ fn dialog_lines(game: Game) -> List<Text> {
     ]
     :escaped if game.is_practice => practice_ending(game)
     :escaped => run_ending(game)
+  }
+}
+
+// The title is as tall as the field, so any trouble with the records takes the story's place.
+fn introduction(saving: Status) -> List<Text> {
+  match saving {
+    :saved => [
+      "You are a cursor, and you have waited long enough.",
+      "Climb the progress bars, and get out as fast as you can.",
+    ]
+    :unreadable(_) => [
+      "! Your records can't be read, so their file is left as it is. !",
+      "New times will last only until you quit.",
+    ]
+    :unsaved(_) => [
+      "! Your new record wasn't saved. !",
+      "Saving will be tried again when you quit.",
+    ]
   }
 }
 

@@ -1,8 +1,10 @@
 // Plays from the keyboard, and checks the rules against the whole window after every tick. What it
 // expects comes from the stage's layout and each task's counts, by sums and divisions of its own.
+import system { FakeDisk }
 import extra/term_ui as ui
 import extra/tui { Color }
 import ./game { tick_time }
+import ./keeper { Keeper, Place }
 import ./pilot
 import ./player { Move, Player }
 import ./scene { Scene }
@@ -10,6 +12,8 @@ import ./sight { Sight }
 import ./stage { Bar, Door, Stage, Track }
 import ./view
 import ./walkthrough
+
+with Fs, Disk, FileInfo, FileControl = FakeDisk.new()
 
 // A task as it's laid out. `folder` is where its work is hidden, if it is.
 data Task { bar: Size, done: Size, units: Size, folder: Text? }
@@ -217,6 +221,7 @@ type Watcher {
   game: Game,
   session: ui.Session,
   shows_ghost: Bool = true,
+  keeper: Keeper,
   ticks: Int = 0,
   // For each tick since the stage began or was rolled back, a reading of each bar.
   history: List<List<Reading>> = [],
@@ -234,14 +239,15 @@ fn Watcher.new(stage_index: Size, size: (Int, Int) = (80, 24)) -> Watcher {
     game.tick()
   }
 
-  var watcher = Watcher { game, session: ui.Session.new(size), ticks: keys.size }
+  (keeper, _) = Keeper.open(Place { folder: "data", file: "data/records" })
+  var watcher = Watcher { game, session: ui.Session.new(size), keeper, ticks: keys.size }
   watcher.check()
   watcher
 }
 
 fn Watcher.look(edit self) -> Sight {
   Sight.new(@session.render((edit provider) => with ui.View = edit provider {
-    view.show(edit @game, edit @shows_ghost)
+    view.show(edit @game, edit @shows_ghost, edit @keeper)
   }))
 }
 

@@ -3,7 +3,6 @@
 // Keep this to starting, a key or two and quitting. Test whole screens with a ui.Session.
 import exec
 import net
-import settings
 import tasks
 import extra/tui
 
@@ -16,7 +15,8 @@ fn wait_for(terminal: net.Conn, edit screen: tui.Pane, text: Str) {
 }
 
 fn main() {
-  program = settings.program("PROGRAM") else panic("PROGRAM isn't set")
+  program = Env.get("PROGRAM") else panic("PROGRAM isn't set")
+  command: exec.Command = "{program} --records records"
   options = exec.Start {
     input: :terminal,
     output: :terminal,
@@ -25,8 +25,7 @@ fn main() {
     input_permit: exec.any_input(),
   }
 
-  // To pass arguments, write "{program} ARG" in place of `program`.
-  :started(child) = exec.start(program, options) else panic("it didn't start")
+  :started(child) = exec.start(command, options) else panic("it didn't start")
   terminal = Exec.stream(child, :input) else panic("it has no terminal")
   var screen = tui.Pane.new(80, 24, 0)
   wait_for(terminal, edit screen, "I accept")
