@@ -1,0 +1,198 @@
+// The ticket's cases of saving, in which each game is the real main on a simulated machine.
+import file_details
+import io
+import tasks
+import unix { SignalKind }
+import server/scenarios {
+  DiskFault, HostProcess, becomes_true, main_host, read_file_bytes, set_disk_fault, start_command,
+  write_file,
+}
+import extra/tui
+import ./game { tick_time }
+import ./main
+import ./pilot
+import ./player { Move }
+import ./records { Spot }
+
+fn screen(game: HostProcess) -> Text {
+  var pane = tui.Pane.new(80, 24, 0)
+  _ = pane.push(game.terminal_output().bytes)
+  pane.frame(0).text()
+}
+
+// Whether the screen has these words, however they're spaced.
+fn shows(game: HostProcess, words: Str) -> Bool {
+  screen(game).words().list().join(" ").contains(words)
+}
+
+fn launch(arguments: Str = "--records saves/records") -> HostProcess {
+  game = start_command(arguments, has_terminal: true)
+  expect becomes_true(1s, () => shows(game, "I accept"))
+  game
+}
+
+// Types the keys that start the clock, and then each move just before its tick.
+fn play(game: HostProcess, start: Str, moves: [Move?]) {
+  game.type_text(start)
+  _ = tasks.sleep(tick_time / 2)
+  for key in moves {
+    if key is some(move) { game.type_text(pilot.letter_for(move)) }
+    _ = tasks.sleep(tick_time)
+  }
+}
+
+// Returns what the game prints after it has put the terminal back.
+fn quit(game: HostProcess) -> Text {
+  game.type_text("q")
+  expect game.wait_for_exit(5s) == 0
+  output = game.terminal_output()
+  copy (output.cut_text("\x1b[?1049l").1 else panic("the terminal wasn't put back"))
+}
+
+fn idle(ticks: Size) -> List<Move?> { List.filled<Move?>(ticks, none) }
+
+fn run_keys(times: [Size]) -> List<Move?> {
+  List.filled_by(times.size, step => pilot.keys_taking(step, times[step])).join([])
+}
+
+test "quitting before the first door prints no time and makes no file" with scenarios {
+  run_as_written()
+  scenarios.run(main.main, autostart: false, () => {
+    game = launch()
+    play(game, "2\r", idle(10))
+    expect shows(game, "Step 1 of 6") and shows(game, "0:00.70") and not shows(game, "▯")
+    expect not quit(game).contains("time")
+    expect main_host().edit_disk((edit disk) => not disk.is_folder("saves"))
+  })
+}
+
+test "a step's record outlasts a kill, in the usual place" with scenarios {
+  run_as_written()
+  (setting, path) = each(
+    ("UNUSED=1", "/home/me/.local/share/almost-finished/records"),
+    ("XDG_DATA_HOME=/xdg", "/xdg/almost-finished/records"),
+  )
+
+  scenarios.run(main.main, autostart: false, settings: ["HOME=/home/me", setting], () => {
+    first = launch("")
+    play(first, "1", pilot.quick_welcome())
+
+    // The ending is drawn once the save is over.
+    expect becomes_true(1s, () => shows(first, "Time 0:05.53"))
+    first.signal(:kill)
+
+    second = launch("")
+    expect shows(second, "Welcome 0:05.53") and shows(second, "hardware open")
+    expect screen(second).count("locked") == 4
+    expect not shows(second, "Best run") and not shows(second, "Sum")
+    expect read_file_bytes(path) is not none
+  })
+}
+
+test "a run is raced against an earlier game's, which quitting prints" with scenarios {
+  set_time_limit(120s)
+  run_as_written()
+  scenarios.run(main.main, autostart: false, () => {
+    first = launch()
+    play(first, "\r", run_keys([300, 300, 300, 300, 300, 300]))
+    expect quit(first).contains("Best time: 2:06.00")
+
+    second = launch()
+    play(second, "\r", run_keys([310, 280, 300, 300, 300, 320]))
+    expect shows(second, "Time 2:06.70") and shows(second, "Almost finished 0:22.40 +0:00.70")
+    expect shows(second, "0:19.60 -0:00.70 New record") and screen(second).count("New record") == 1
+
+    play(second, "t", [])
+    expect shows(second, "Best run 2:06.00 Sum of bests 2:04.60")
+    expect quit(second).contains("Best time: 2:06.00")
+    expect quit(launch()).contains("Best time: 2:06.00")
+  })
+}
+
+test "two games on one file keep each other's better times" with scenarios {
+  set_time_limit(120s)
+  run_as_written()
+  scenarios.run(main.main, autostart: false, () => {
+    (first, second) = (launch(), launch())
+    play(first, "1", pilot.quick_welcome())
+    play(second, "1", idle(20) + pilot.quick_welcome())
+    expect shows(second, "Time 0:06.93")
+    play(second, "t2", pilot.keys_taking(1, 300))
+
+    third = launch()
+    expect shows(third, "Welcome 0:05.53") and shows(third, "hardware 0:21.00")
+    play(third, "1", idle(10))
+    expect screen(third).contains("▮{" ".repeat(9)}▯")
+  })
+}
+
+test "a bad file is announced and left as it was, and the game can be played" with scenarios {
+  run_as_written()
+  scenarios.run(main.main, autostart: false, () => {
+    play(launch("--records good"), "1", pilot.quick_welcome())
+    good = read_file_bytes("good") else panic("nothing was saved")
+    bad = each(copy "shopping list".bytes, copy good[..good.size / 2])
+    write_file("bad", bad)
+
+    game = launch("--records bad")
+    expect shows(game, "records can't be read")
+    play(game, "1", pilot.quick_welcome())
+    play(game, "t", [])
+    expect shows(game, "Welcome 0:05.53") and shows(game, "hardware open")
+    expect quit(game).contains("weren't saved") and read_file_bytes("bad") == bad
+  })
+}
+
+test "play goes on after a failed save, and quitting tries again" with scenarios {
+  run_as_written()
+  is_mended = each(false, true)
+  scenarios.run(main.main, autostart: false, () => {
+    main_host().run_function(() => {
+      io.make_folders("saves") catch e { panic("{e}") }
+      file_details.chmod("saves", 0o555) catch e { panic("{e}") }
+    })
+
+    game = launch()
+    play(game, "1", pilot.quick_welcome())
+    expect shows(game, "Time 0:05.53") and shows(game, "wasn't saved")
+    play(game, "\r", idle(10))
+    expect screen(game).contains("▮{" ".repeat(9)}▯")
+
+    if is_mended {
+      main_host().run_function(() => file_details.chmod("saves", 0o755) catch e { panic("{e}") })
+    }
+
+    expect quit(game).contains("the records weren't saved") == not is_mended
+    expect shows(launch(), "Welcome 0:05.53") == is_mended
+  })
+}
+
+// Saves a time for one step as another game would, and returns all that the file then holds.
+fn save_step(step: Size, ticks: Size) -> Records {
+  var records = Records.new()
+  records.offer_step(step, List.filled(ticks, Spot { x: 3, y: 19 }))
+  main_host().run_function(() => {
+    record_file.save("saves", "saves/records", records) catch e { panic("{e}") }
+  })
+}
+
+test "a kill in a save leaves the old record or the new, and SIGTERM lets it finish"
+    with scenarios {
+  set_time_limit(120s)
+  run_as_written()
+  (signal, delay) = (each(SignalKind.kill, SignalKind.term), 100ms * each(0..12))
+  scenarios.run(main.main, autostart: false, () => {
+    _ = save_step(0, 80)
+    game = launch()
+    set_disk_fault(:slow(100ms))
+    play(game, "1", pilot.quick_welcome())
+    _ = tasks.sleep(delay)
+    game.signal(signal)
+    expect game.wait_for_exit(10s) is not none
+    set_disk_fault(:ok)
+
+    // Nothing that it left behind gets in the way of the next save.
+    best = save_step(1, 300).step_ticks(0)
+    expect best == 79 or (signal is :kill and best == 80)
+  })
+}
