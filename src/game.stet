@@ -1,5 +1,7 @@
 // A run through the stages, or an attempt at one of them, against the clock.
-import ./player { Move }
+part proofs/game
+
+import ./player { Move, Player }
 import ./records { Records, Run, Spot, beats, is_merge_of, loses_nothing }
 import ./scene { Scene, is_in_open_door, shrinks_only_after_warning, stands_only_on_floor }
 import ./stage { Stage }
@@ -226,12 +228,19 @@ pub fn Game.tick(edit self) {
   // **A record is a time that I really played.** Only a door earns one, for the ticks that led to
   // it.
   claim if old @mode is :playing and is_in_open_door(ticked(old @scene)) {
-    (@is_practice or @doors == old @doors + [@ticks]) and is_recorded(old self, self)
+    (@is_practice or @doors == old @doors + [@ticks])
+      and is_recorded(old self, self, ticked(old @scene).player)
   } else {
     @doors == old @doors and @records == old @records
   }
 
+  // The trail is where the cursor really went.
+  claim if old @mode is :playing and @stage_index == old @stage_index {
+    is_extended(old @trail, @trail, @scene.player)
+  }
+
   if @mode is not :playing { return }
+  is_last = @is_on_last_stage()
   @ticks += 1
   @scene.tick()
   @trail.push(Spot { x: u8(@scene.player.x), y: u8(@scene.player.y) })
@@ -244,20 +253,21 @@ pub fn Game.tick(edit self) {
   }
 
   @doors.push(@ticks)
-  if @is_on_last_stage() {
+  if is_last {
     @mode = :escaped
 
     // allow(slow-guard): it looks at six numbers, once in a run.
     @records.offer_run(Run { doors: @doors })
   } else {
     @stage_index += 1
-    @scene = Scene.new(@stage())
     @trail.clear()
+    @scene = Scene.new(@stage())
   }
 }
 
-// Whether the records are as they should be, after a tick that took `before` through its door.
-spec fn is_recorded(before: Game, after: Game) -> Bool {
+// Whether the records are as they should be, after a tick that took `before` through its door, with
+// `cursor` in it.
+spec fn is_recorded(before: Game, after: Game, cursor: Player) -> Bool {
   (was, now) = (before.records, after.records)
   is_run_over = not before.is_practice and before.stage_index == 5
   takes_run = is_run_over and (was.run is not some(best) or after.ticks < best.doors[5])
@@ -265,13 +275,18 @@ spec fn is_recorded(before: Game, after: Game) -> Bool {
     and every step, record in was.steps {
       if step == before.stage_index
           and (record is not some(held) or before.trail.size + 1 < held.size) {
-        now.steps[step] is some(trail)
-          and trail.size == before.trail.size + 1
-          and trail[..before.trail.size] == before.trail
+        now.steps[step] is some(trail) and is_extended(before.trail, trail, cursor)
       } else {
         now.steps[step] == record
       }
     }
+}
+
+spec fn is_extended(before: [Spot], after: [Spot], cursor: Player) -> Bool {
+  after.size == before.size + 1
+    and after[..before.size] == before
+    and after[before.size].x == cursor.x
+    and after[before.size].y == cursor.y
 }
 
 // Returns the scene after one tick, for claims, which can't edit it.

@@ -6,7 +6,11 @@ import terminal
 import extra/term_ui as ui
 import ./game { Game, format_time }
 import ./keeper { Keeper, find_place }
+import ./record_file
 import ./view
+
+// The only way that it changes a file is by a save, which merges.
+claim never uses files except [files.read, record_file.save]
 
 // Climb out of an endless installation, on the filled parts of its progress bars.
 data Options is cli.Cli {

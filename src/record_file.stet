@@ -21,6 +21,9 @@ fn encode(records: Records) -> List<u8> {
   concat([heading, crc.crc32(0, body).be_bytes(), body])
 }
 
+// What's saved reads back.
+claim every records: Records { decode(encode(records)) == records }
+
 fn decode(contents: [u8]) -> Records? {
   rest = try contents.strip_prefix(heading)
   checksum = try rest.be32(0)
