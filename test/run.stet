@@ -1,22 +1,15 @@
 // Types into the built program, PROGRAM, on a terminal of its own, and checks what it draws.
 //
-// Keep this to starting, a key or two and quitting. Test whole screens with a ui.Session.
+// Keep this to what a fake terminal and disk can't show. Test whole screens with a ui.Session.
 import exec
-import net
 import tasks
 import extra/tui
 
-// Plays the program's output on `screen`, which is a terminal emulator, until that shows `text`.
-fn wait_for(terminal: net.Conn, edit screen: tui.Pane, text: Str) {
-  while not screen.frame(0).text().contains(text) {
-    output = tasks.limit_waits(10s, () => terminal.next()) catch _ { none }
-    _ = screen.push(output else panic("it didn't show {text}, but {screen.frame(0).text()}"))
-  }
-}
+// `screen` is a terminal emulator, which the program's output is played on.
+type Game { child: exec.Child, screen: tui.Pane }
 
-fn main() {
+fn Game.start() -> Game {
   program = Env.get("PROGRAM") else panic("PROGRAM isn't set")
-  command: exec.Command = "{program} --records records"
   options = exec.Start {
     input: :terminal,
     output: :terminal,
@@ -25,15 +18,96 @@ fn main() {
     input_permit: exec.any_input(),
   }
 
+  // The limits in package.stet have to let a save make these folders.
+  command: exec.Command = "{program} --records new/folders/records"
   :started(child) = exec.start(command, options) else panic("it didn't start")
-  terminal = Exec.stream(child, :input) else panic("it has no terminal")
-  var screen = tui.Pane.new(80, 24, 0)
-  wait_for(terminal, edit screen, "I accept")
-  terminal.add("\ra".bytes)
-  wait_for(terminal, edit screen, "│▮")
-  terminal.add("q".bytes)
+  var game = Game { child, screen: tui.Pane.new(80, 24, 0) }
+  game.wait_for("I accept")
+  game
+}
+
+fn Game.send(self, keys: Str) {
+  terminal = Exec.stream(@child, :input) else panic("it has no terminal")
+  terminal.add(keys.bytes)
+}
+
+fn Game.next_output(self) -> List<u8>? {
+  terminal = Exec.stream(@child, :input) else panic("it has no terminal")
+  tasks.limit_waits(10s, () => terminal.next())
+}
+
+fn Game.text(self) -> Text { @screen.frame(0).text() }
+
+fn Game.read_more(edit self, awaited: Str) {
+  output = @next_output() catch _ { none }
+  _ = @screen.push(output else panic("it didn't show {awaited}, but {@text()}"))
+}
+
+fn Game.wait_for(edit self, text: Str) {
+  while not @text().contains(text) { @read_more(text) }
+}
+
+fn Game.is_done(self) -> Bool { @text().contains("Try again") }
+
+// Returns the ticks on the clock, or none while the border is half drawn.
+fn Game.ticks(self) -> Int? {
+  (_, seconds) = @text().lines()[0].cut_text(" 0:")
+  (try (try seconds).first_bytes(5).replace(".", "").to_int()) / 7
+}
+
+fn Game.wait_for_tick(edit self, tick: Int) {
+  while not @is_done() and not (@ticks() is some(now) and now >= tick) { @read_more("tick {tick}") }
+}
+
+// Each key is typed once the clock shows this many ticks.
+const way_through_step_1: List<(Int, Text)> = [
+  (0, "d"),
+  (23, "w"),
+  (26, "s"),
+  (27, "d"),
+  (29, "w"),
+  (39, "w"),
+  (42, "s"),
+  (43, "a"),
+  (45, "w"),
+  (48, "s"),
+  (49, "d"),
+  (51, "w"),
+  (68, "w"),
+]
+
+// On a busy machine a key may come too late for its jump, so this has several attempts.
+fn Game.practice_step_1(edit self) {
+  @send("1")
+  for _ in 0..8 {
+    for (tick, key) in way_through_step_1 {
+      @wait_for_tick(tick)
+      @send(key)
+    }
+
+    @wait_for_tick(100)
+    @send("pr")
+    while not @is_done() and @ticks() != 0 { @read_more("a fresh attempt") }
+    if @is_done() { return }
+    @send("p")
+  }
+
+  panic("it never reached the door")
+}
+
+fn main() {
+  var first = Game.start()
+  first.practice_step_1()
+  _ = Exec.signal(first.child, :kill, false)
+
+  var second = Game.start()
+  second.wait_for("hardware   open")
+  second.send("\ra")
+  second.wait_for("▯")
+  second.wait_for("│▮")
+  second.send("q")
 
   // Read to the end, since it can't end while the terminal's buffer is full.
-  while tasks.limit_waits(10s, () => terminal.next()) is not none {}
-  if not exec.wait_for_end(child) is :exited(0) { panic("it didn't end cleanly") }
+  while second.next_output() is not none {}
+  if not exec.wait_for_end(second.child) is :exited(0) { panic("it didn't end cleanly") }
 }
