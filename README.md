@@ -15,20 +15,41 @@ There are six screens, and your score is the time that you take to reach the exi
     stet build
     tmp/main
 
-It needs a UTF-8 terminal of at least 80 by 24, and saves nothing.
+It needs a UTF-8 terminal of at least 80 by 24.
 
 | Key | What it does |
 |-|-|
-| Enter | Starts |
+| Enter | Starts a run |
+| 1 to 6 | At the title, practices that step |
 | ← → or A, D | Runs. You keep running until you press the other arrow or stomp |
 | ↑, W or Space | Jumps, even up through a bar |
 | ↓ or S | Stomps. From the air, it works on the empty part of a task too |
-| R | Rolls the screen back to its start. The clock keeps running |
+| R | Rolls the screen back to its start. The clock keeps running, except in practice, where it goes back to zero |
 | P or Esc | Pauses, and shows the keys |
-| Q | Quits, and prints your best time if you got out |
+| G | Hides or shows the ghost |
+| T | From a pause or an ending, returns to the title |
+| Q | Quits, and prints your best run if you have one |
 
 In a bar, `█` is floor, `▓` is floor that a folder is about to take, `░` is empty, and `▒` is empty
 but would fill if you stomped now. A parent has the same color as its own tasks.
+
+## Records
+
+The game keeps your best run, and your best time for each step from any run or practice. The title
+lists them, and a step can be practiced once the one before it has a record. In a run, the top border
+shows how far behind (`+`) or ahead of (`-`) your best run you were at the last door. A dim `▯`
+retraces your best time for the step.
+
+Each record is saved as you earn it, with its ghost, in the first of these that's given or set:
+
+1. the file that `--records PATH` names
+2. `$XDG_DATA_HOME/almost-finished/records`
+3. `%LOCALAPPDATA%\almost-finished\records`, on Windows
+4. `~/.local/share/almost-finished/records`
+
+Several games can share the file. If it can't be read, the title says so and the game leaves it
+alone, so move it away to start afresh. If a save fails, the window says so, and the game tries
+again at the next record and when you quit.
 
 ## What's proved
 
@@ -40,8 +61,8 @@ These hold of the game's state, for any layout and any keys. The proofs stop sho
 - **Warnings.** Within a screen, a bar gets shorter only by a roll back, or once a folder that holds
   work for it has counted out its whole warning. The count starts when the cursor touches the
   folder, and goes up by one in each tick. No work is made up or lost as a folder empties.
-- **Keys and pauses.** No key changes a bar, a folder or the clock by itself, apart from R, and
-  Enter at the ending. A tick changes nothing unless the game is being played.
+- **Keys and pauses.** No key changes a bar, a folder or the clock by itself, apart from R,
+  Enter at an ending, 1 to 6 at the title, and T in a pause or at an ending. A tick changes nothing unless the game is being played.
 - **Stomps.** A stomp finishes all of a task whose track is right below the cursor, filled or empty,
   once its folder has given up all of its work. No other task is finished, and a tick undoes none.
 - **Floors.** The cursor stands only on a filled cell, by the counts as they are after any slide or
@@ -50,13 +71,23 @@ These hold of the game's state, for any layout and any keys. The proofs stop sho
 - **No short cuts.** Within a screen, a tick moves the cursor by at most one column and one row,
   unless it takes it from the last row back to the start.
 - **Doors.** A screen ends just when a tick leaves the cursor in a door with no filled cell on top.
-  The next screen then begins, or after the last one, the run ends.
+  The next screen then begins, or after the last one, the run ends. In practice, the attempt ends.
 - **Sealed doors.** A door counts as sealed just when a bar would cover it even with every folder
   emptied. It's then shut, and stays so until a roll back.
 - **Rolling back.** During play or a pause, R puts the bars, the folders and the cursor back just as
-  the screen began. It leaves the clock alone, and doesn't end a pause.
-- **Times.** The clock starts each run at zero, and counts each tick of play and no other. The best
-  time is the least of the finished runs.
+  the screen began. It doesn't end a pause. It leaves a run's clock alone, and zeroes an attempt's.
+- **Times.** The clock starts each run or attempt at zero, and counts each tick of play and no other.
+  A run passes its six doors in order, and each of its ticks belongs to just one step.
+- **Records.** A door sets its step's record just when the step took strictly fewer ticks, and the
+  record is then where the cursor was after each of them. The best run is set just when a whole run
+  ends in strictly fewer ticks, and never by practice. Nothing else changes a record, apart from
+  taking in one from the file that's at least as good. None is lost or gets slower.
+- **Practice.** From the title, a step starts just when it's the first or the one before has a record.
+- **The ghost.** Two games that differ only in their records, and so in their ghosts, keep the same
+  bars, cursor and times through any move, roll back, pause or tick.
+- **Merging.** Records read back from their bytes as they were. Merging with a file's bytes keeps the
+  better of each record, and gives nothing to write if they can't be read. A game that couldn't read
+  the file at its start never saves. Getting those bytes to and from the disk is only tested.
 
 The proofs are about calls that return, so they don't rule out a panic.
 
@@ -71,8 +102,13 @@ The proofs are about calls that return, so they don't rule out a panic.
   wins the whole game from the keyboard.
 - That a tick takes 70 ms and a warning 18 ticks, how a time is written, and which time
   is printed at the end.
+- The title's records and their sum, the splits, the endings and their marks, and that they fit.
+- Where the ghost is drawn, that it changes no other cell, and that G hides it.
+- Saving: where the file is, that a record is in it by the time that the window shows it, that a
+  kill or a power cut leaves the old records or the new, that games which save at once lose nothing,
+  that a damaged file is refused and left alone, and what's said when a save fails.
 - Running, the shape of a jump, the return to the start after a fall, and which key moves, pauses
   or quits.
 
 That a bar never has more work finished than known is checked at run time, and so is that a layout
-starts the cursor above the last row.
+starts the cursor above the last row, and that a best run has six times in order.
