@@ -36,9 +36,9 @@ but would fill if you stomped now. A parent has the same color as its own tasks.
 ## Records
 
 The game keeps your best run, and your best time for each step from any run or practice. The title
-lists them, and a step can be practiced once the one before it has a record. In a run, the top border
-shows how far behind (`+`) or ahead of (`-`) your best run you were at the last door. A dim `▯`
-retraces your best time for the step.
+lists them, and a step can be practiced once the one before it has a record. In a run, the top
+border shows how far behind (`+`) or ahead of (`-`) your best run you were at the last door. A dim
+`▯` retraces your best time for the step.
 
 Each record is saved as you earn it, with its ghost, in the first of these that's given or set:
 
@@ -61,8 +61,9 @@ These hold of the game's state, for any layout and any keys. The proofs stop sho
 - **Warnings.** Within a screen, a bar gets shorter only by a roll back, or once a folder that holds
   work for it has counted out its whole warning. The count starts when the cursor touches the
   folder, and goes up by one in each tick. No work is made up or lost as a folder empties.
-- **Keys and pauses.** No key changes a bar, a folder or the clock by itself, apart from R,
-  Enter at an ending, 1 to 6 at the title, and T in a pause or at an ending. A tick changes nothing unless the game is being played.
+- **Keys and pauses.** No key changes a bar, a folder or the clock by itself, apart from R, Enter at
+  an ending, 1 to 6 at the title, and T in a pause or at an ending. A tick changes nothing unless
+  the game is being played.
 - **Stomps.** A stomp finishes all of a task whose track is right below the cursor, filled or empty,
   once its folder has given up all of its work. No other task is finished, and a tick undoes none.
 - **Floors.** The cursor stands only on a filled cell, by the counts as they are after any slide or
@@ -76,18 +77,19 @@ These hold of the game's state, for any layout and any keys. The proofs stop sho
   emptied. It's then shut, and stays so until a roll back.
 - **Rolling back.** During play or a pause, R puts the bars, the folders and the cursor back just as
   the screen began. It doesn't end a pause. It leaves a run's clock alone, and zeroes an attempt's.
-- **Times.** The clock starts each run or attempt at zero, and counts each tick of play and no other.
-  A run passes its six doors in order, and each of its ticks belongs to just one step.
+- **Times.** The clock starts each run or attempt at zero, and counts each tick of play and no
+  other. A run passes its six doors in order, and each of its ticks belongs to just one step.
 - **Records.** A door sets its step's record just when the step took strictly fewer ticks, and the
   record is then where the cursor was after each of them. The best run is set just when a whole run
   ends in strictly fewer ticks, and never by practice. Nothing else changes a record, apart from
   taking in one from the file that's at least as good. None is lost or gets slower.
-- **Practice.** From the title, a step starts just when it's the first or the one before has a record.
+- **Practice.** From the title, a step starts just when it's the first or the one before has a
+  record.
 - **The ghost.** Two games that differ only in their records, and so in their ghosts, keep the same
   bars, cursor and times through any move, roll back, pause or tick.
-- **Merging.** Records read back from their bytes as they were. Merging with a file's bytes keeps the
-  better of each record, and gives nothing to write if they can't be read. A game that couldn't read
-  the file at its start never saves. Getting those bytes to and from the disk is only tested.
+- **Merging.** Records read back from their bytes as they were. Merging with a file's bytes keeps
+  the better of each record, and gives nothing to write if they can't be read. A game that couldn't
+  read the file at its start never saves. Getting those bytes to and from the disk is only tested.
 
 The proofs are about calls that return, so they don't rule out a panic.
 
