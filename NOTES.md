@@ -1,8 +1,7 @@
 # Notes
 
 ## Open questions
-- Should a game see another open game's times at once? Here it reads the file when it starts and
-  whenever it saves, so until then its title, ghosts and splits may be behind the other's.
+None.
 
 ## Rules that must always hold
 1. **A bar never lies.** Its length is finished work divided by known work, rounded down to whole
@@ -17,6 +16,8 @@
 7. **A saved record is a time that I really played,** and is never lost or replaced by a slower one.
 8. **A best run is all six steps played in order on one clock,** mistakes included.
 9. **The ghost changes nothing.** The same keys give the same bars and times with it or without it.
+10. **A skip moves on by exactly one step,** and that step begins just as it always does.
+11. **A skip never changes the clock.**
 
 ## Other rules
 - The screens are a fixed series with an exit, and the installer carries on after the cursor leaves.
@@ -32,20 +33,28 @@
 - A jump rises four rows. It still counts if its key comes just before a landing or after a ledge.
 - Falling off the screen returns the cursor to the start, and keeps the work as it is.
 - R works in a pause, and the game stays paused. The keys that move do nothing there.
+- N skips a step only in a pause during a run, and never step 6. The game stays paused, and a sealed
+  door doesn't stop it. Like R and T, it also works while a small terminal hides the pause.
+- A skipped step sets no record, and a run with a skip is never the best run (rules 7 and 8). The
+  steps that it does finish set their records as usual.
 - The clock starts at Enter, or at a step's number, and counts ticks. So a terminal that lags, or a
   slow save, slows the clock with the game. A terminal that's too small pauses the game.
 - A step's time runs from its start to its door, with falls and a run's roll backs, and without
   pauses. Only a strictly lower time replaces a record, so in a tie the older ghost stays.
 - A split is the clock at a door minus the best run's at that door, by the best run as it stood when
   this run began. The ending's differences are those splits, and not differences of step times.
+  A skip stands in for its step's door.
 - The ending marks a time that beat the record, unless a save has found a better one in the file.
-- A step can be practiced once the step before has a record. There R also zeroes the clock, even in
-  a pause. Practice never makes or changes a best run.
+- After a skip, the ending shows `Skipped` for that step's time, and the best run even if that's
+  slower. If there's none yet, it says that a best run needs all six steps.
+- A step can be practiced once it or the step before has a record, so a skip alone opens nothing.
+  There R also zeroes the clock, even in a pause. Practice never makes or changes a best run.
 - T works only in a pause or at an ending, and the numbers only at the title. G works anywhere.
 - The ghost retraces its record's falls and roll backs too. It passes behind everything that's
   drawn, including the spaces in a caption.
 - A record is saved in the tick that earns it. A save keeps the better of the file's time and this
   game's, for each step and for the run, and waits up to 2 seconds for another game's save.
+- A game sees another game's times only when it starts or saves.
 - A file that can't be read at the start, even an empty one, is left alone until the game quits, and
   quitting says so too. One that goes bad later is also left alone, which makes a save fail.
 - After a failed save, the next new record tries again, and so does quitting. The window and
