@@ -36,7 +36,7 @@ but would fill if you stomped now. A parent has the same color as its own tasks.
 ## Records
 
 The game keeps your best run, and your best time for each step from any run or practice. The title
-lists them, and a step can be practiced once the one before it has a record. In a run, the top
+lists them, and a step can be practiced once it or the one before has a record. In a run, the top
 border shows how far behind (`+`) or ahead of (`-`) your best run you were at the last door. A dim
 `▯` retraces your best time for the step.
 
@@ -83,8 +83,8 @@ These hold of the game's state, for any layout and any keys. The proofs stop sho
   record is then where the cursor was after each of them. The best run is set just when a whole run
   ends in strictly fewer ticks, and never by practice. Nothing else changes a record, apart from
   taking in one from the file that's at least as good. None is lost or gets slower.
-- **Practice.** From the title, a step starts just when it's the first or the one before has a
-  record.
+- **Practice.** From the title, a step starts just when it's the first, or it or the one before has
+  a record.
 - **The ghost.** Two games that differ only in their records, and so in their ghosts, keep the same
   bars, cursor and times through any move, roll back, pause or tick.
 - **Merging.** Records read back from their bytes as they were. Merging with a file's bytes keeps

@@ -123,7 +123,9 @@ pub fn Game.ghost(self) -> Spot? {
   if 0 < @trail.size < best.size { best[@trail.size - 1] } else { none }
 }
 
-pub fn Game.is_open(self, step: Size) -> Bool { step == 0 or @records.steps[step - 1] is not none }
+pub fn Game.is_open(self, step: Size) -> Bool {
+  step == 0 or @records.steps[step - 1] is not none or @records.steps[step] is not none
+}
 
 // Starts a run, resumes what's paused, or has another go at what has ended.
 pub fn Game.play(edit self) {
@@ -143,7 +145,9 @@ pub fn Game.play(edit self) {
 
 pub fn Game.practice(edit self, step: Size) {
   require step < stages.all.size
-  claim if old @mode is :title and (step == 0 or (old @records).steps[step - 1] is not none) {
+  spec bests = (old @records).steps
+  claim if old @mode is :title
+      and (step == 0 or bests[step - 1] is not none or bests[step] is not none) {
     @mode is :playing and is_fresh(self, step, is_practice: true)
   } else {
     self == old self

@@ -260,6 +260,19 @@ test "with no records, the title has no times and only step 1 is open" {
   expect sitting.screen() == title
 }
 
+test "a step with a time of its own can be practiced, though the one before it has none" {
+  var records = Records.new()
+  records.offer_step(2, List.filled(300, Spot { x: 3, y: 19 }))
+  var sitting = Sitting { ..Sitting.new(), game: Game.new(records) }
+  expect sitting.steps() == ["open", "locked", "0:21.00", "open", "locked", "locked"]
+
+  number = each(1..=6)
+  sitting.play("{number}")
+  border = sitting.top_border()
+  expect (border.contains("Step {number} of 6") and border.contains("Practice"))
+    == [1, 3, 4].has(number)
+}
+
 test "an attempt ends at its door, opens the next step, and is tried again by Enter" {
   var sitting = Sitting.new()
   sitting.play("1")
