@@ -19,8 +19,10 @@ pub type Game {
   pub readonly scene: Scene,
   // The clock counts ticks, so a slow terminal doesn't cost the player any time.
   pub readonly ticks: Size = 0,
-  // What the clock said at each door of this run so far.
+  // What the clock said at each door of this run so far. A skip stands in for its step's door.
   pub readonly doors: List<Size> = [],
+  // The steps that this run has skipped.
+  pub readonly skipped: List<Size> = [],
   // Where the cursor has been after each tick of this step.
   pub readonly trail: List<Spot> = [],
   pub readonly records: Records,
@@ -36,8 +38,8 @@ pub type Game {
       or (old @mode is :escaped and @mode is :playing)
   }
 
-  // Only a tick ends a stage or a run. The other exceptions each say when they start afresh.
-  claim every method except [tick, roll_back, practice, go_to_title] {
+  // Only a tick or a skip ends a stage. The other exceptions each say when they start afresh.
+  claim every method except [tick, skip, roll_back, practice, go_to_title] {
     old @mode is :escaped or (is_undisturbed(old self, self) and @mode is not :escaped)
   }
 
@@ -62,6 +64,7 @@ pub spec fn is_undisturbed(before: Game, after: Game) -> Bool {
     and after.to_beat == before.to_beat
     and after.ticks == before.ticks
     and after.doors == before.doors
+    and after.skipped == before.skipped
     and after.trail == before.trail
     and after.scene.tracks == before.scene.tracks
     and after.scene.work == before.scene.work
@@ -73,6 +76,7 @@ pub spec fn is_fresh(game: Game, step: Int, is_practice: Bool) -> Bool {
   game.stage_index == step
     and game.is_practice == is_practice
     and game.ticks == 0
+    and game.skipped.is_empty()
     and game.to_beat == game.records
     and is_at_start_of_stage(game)
 }
@@ -199,6 +203,20 @@ pub fn Game.roll_back(edit self) {
   }
 }
 
+pub fn Game.can_skip(self) -> Bool {
+  @mode is :paused and not @is_practice and not @is_on_last_stage()
+}
+
+// Gives up on this step, which earns no record, and waits at the start of the next.
+pub fn Game.skip(edit self) {
+  if not @can_skip() { return }
+  @skipped.push(@stage_index)
+  @doors.push(@ticks)
+  @stage_index += 1
+  @trail.clear()
+  @scene = Scene.new(@stage())
+}
+
 // Takes in the better times that another game has saved.
 pub fn Game.learn(edit self, saved: Records) {
   claim self == Game { ..old self, records: @records }
@@ -213,7 +231,7 @@ pub fn Game.tick(edit self) {
   // **My score is the time that I played.** Every tick of play is counted, and no other is.
   claim @ticks == old @ticks + (if old @mode is :playing { 1 } else { 0 })
 
-  claim @is_practice == old @is_practice and @to_beat == old @to_beat
+  claim @is_practice == old @is_practice and @to_beat == old @to_beat and @skipped == old @skipped
 
   // Nothing moves while the clock is stopped.
   claim if old @mode is not :playing { self == old self }
@@ -261,7 +279,7 @@ pub fn Game.tick(edit self) {
     @mode = :escaped
 
     // allow(slow-guard): it looks at six numbers, once in a run.
-    @records.offer_run(Run { doors: @doors })
+    if @skipped.is_empty() { @records.offer_run(Run { doors: @doors }) }
   } else {
     @stage_index += 1
     @trail.clear()
@@ -273,8 +291,8 @@ pub fn Game.tick(edit self) {
 // `cursor` in it.
 spec fn is_recorded(before: Game, after: Game, cursor: Player) -> Bool {
   (was, now) = (before.records, after.records)
-  is_run_over = not before.is_practice and before.stage_index == 5
-  takes_run = is_run_over and (was.run is not some(best) or after.ticks < best.doors[5])
+  is_whole_run = not before.is_practice and before.stage_index == 5 and before.skipped.is_empty()
+  takes_run = is_whole_run and (was.run is not some(best) or after.ticks < best.doors[5])
   (if takes_run { now.run is some(run) and run.doors == after.doors } else { now.run == was.run })
     and every step, record in was.steps {
       if step == before.stage_index

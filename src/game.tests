@@ -54,6 +54,51 @@ test "a step's time includes a fall and a roll back, and leaves out a pause" {
   expect game.step_records() == [200, 330] and game.doors == [200, 530]
 }
 
+fn Game.skip_after(edit self, ticks: Size) {
+  pilot.replay(edit self, List.filled<Move?>(ticks, none))
+  @pause()
+  @skip()
+  @play()
+}
+
+test "a skipped step sets no record, and its run isn't the best, however quick it was" {
+  skipped = each(0..5)
+  var game = Game.new()
+  if each(false, true) { game.escape(after_ticks: 2000) }
+  before = copy game.records
+
+  game.play()
+  for step in 0..6 {
+    if step == skipped {
+      game.skip_after(each(0, 1))
+    } else {
+      pilot.replay(edit game, pilot.keys_taking(step, 300))
+    }
+  }
+
+  expect game.mode is :escaped and game.records.run == before.run
+  for step in 0..6 {
+    had = before.step_ticks(step)
+    expect game.records.step_ticks(step)
+      == if step == skipped { had } else { min(had else 300, 300) }
+  }
+}
+
+test "a run after one with a skip can be the best, whether that one was finished or given up" {
+  var game = Game.new()
+  game.play()
+  for _ in 0..5 { game.skip_after(0) }
+  if each(false, true) {
+    pilot.replay(edit game, pilot.stage_keys(5))
+  } else {
+    game.pause()
+    game.go_to_title()
+  }
+
+  game.escape(after_ticks: 0)
+  expect game.records.run_ticks() == 1054
+}
+
 test format_split {
   10   => "+0:00.70"
   -10  => "-0:00.70"
