@@ -26,6 +26,7 @@ It needs a UTF-8 terminal of at least 80 by 24.
 | ↓ or S | Stomps. From the air, it works on the empty part of a task too |
 | R | Rolls the screen back to its start. The clock keeps running, except in practice, where it goes back to zero |
 | P or Esc | Pauses, and shows the keys |
+| N | In a pause during a run, skips to the next step. The last step can't be skipped |
 | G | Hides or shows the ghost |
 | T | From a pause or an ending, returns to the title |
 | Q | Quits, and prints your best run if you have one |

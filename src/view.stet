@@ -32,10 +32,11 @@ fn tick(edit game: Game, edit keeper: Keeper) {
 }
 
 fn handle_key(edit game: Game, key: Key) {
-  // Only R, and a key that leaves the title, a pause or an ending, change a bar, a folder or the
-  // clock.
+  // Only R, N in a pause, and a key that leaves the title, a pause or an ending, change a bar, a
+  // folder or the clock.
   claim is_undisturbed(old game, game)
     or key is :char('r' | 'R')
+    or (key is :char('n' | 'N') and (old game).mode is :paused)
     or (key is :enter and (old game).mode is :escaped)
     or (key is :char('1'..='6') and (old game).mode is :title)
     or (key is :char('t' | 'T') and (old game).mode is :paused | :escaped)
@@ -59,6 +60,7 @@ fn handle_key(edit game: Game, key: Key) {
     :up | :char('w' | ' ') => game.press(:jump)
     :down | :char('s') => game.press(:stomp)
     :char('r') => game.roll_back()
+    :char('n') => game.skip()
     :char('p') | :escape => if game.mode is :paused { game.play() } else { game.pause() }
     :enter => game.play()
     :char(digit) if digit is '1'..='6' => game.practice(Int(digit) - Int('1'))

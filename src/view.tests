@@ -553,3 +553,151 @@ fn Sitting.is_boxed(edit self) -> Bool {
   screen = @screen()
   ["┌", "┐", "└", "┘"].all(corner => screen.count(corner) == 2)
 }
+
+const skip_button = "[ N: Skip this step ]"
+
+// At the title, with a best run in which every step took 300 ticks.
+fn sitting_with_best_run() -> Sitting {
+  var sitting = Sitting.new()
+  sitting.play("\r")
+  for step, ticks in even_run {
+    pilot.replay(edit sitting.game, pilot.keys_taking(step, ticks))
+  }
+
+  sitting.play("t")
+  sitting
+}
+
+// Lets this many ticks pass, without drawing them.
+fn Sitting.stand(edit self, ticks: Size) {
+  pilot.replay(edit @game, List.filled<Move?>(ticks, none))
+}
+
+// Starts a run, and pauses it at 0:21.70.
+fn Sitting.get_stuck(edit self) {
+  @play("\r")
+  @stand(310)
+  @play("p")
+}
+
+fn Sitting.clock(edit self) -> Text {
+  words = @top_border().words().map(word => "{word}")
+  words[words.size - 2]
+}
+
+test "N skips a step from the pause, and the clock carries on from where it was" {
+  var sitting = sitting_with_best_run()
+  sitting.get_stuck()
+  expect sitting.screen().contains(skip_button) and sitting.is_boxed()
+
+  sitting.play(each("N", "n"), 5)
+  expect sitting.top_border().contains("Step 2 of 6") and sitting.screen().contains("PAUSED")
+  expect sitting.clock() == "0:21.70" and sitting.split() == "+0:00.70"
+
+  sitting.play(each("p", "\r"))
+  expect sitting.screen().contains("mouse.drv 0/4")
+  sitting.play("", 10)
+  expect sitting.clock() == "0:22.40"
+}
+
+test "the cursor's run doesn't carry over a skip, and R goes back to the new step" {
+  var sitting = sitting_with_best_run()
+  sitting.play("\r")
+  sitting.stand(305)
+  sitting.play("\x1b[C", 5)
+  expect sitting.place_of('▮') == (8, 19)
+
+  sitting.play("pnp")
+  for _ in 0..10 {
+    sitting.play("", 1)
+    expect sitting.place_of('▮') == (3, 19)
+  }
+
+  sitting.play("R")
+  expect sitting.top_border().contains("Step 2 of 6") and sitting.clock() == "0:22.40"
+  expect sitting.game.scene == Scene.new(stages.all[1])
+}
+
+test "a sealed door doesn't stop a skip" {
+  var sitting = Sitting.new(), scene = Scene.new(stages.all[4])
+  sitting.play("\rpnnnnp")
+  too_much = pilot.follow(edit scene, pilot.parse(walkthrough.finishing_every_dependency))
+  pilot.replay(edit sitting.game, too_much)
+  sitting.play("p")
+  expect sitting.screen().contains("the door is sealed") and sitting.screen().contains(skip_button)
+
+  sitting.play("n")
+  expect sitting.top_border().contains("Step 6 of 6") and not sitting.screen().contains("sealed")
+}
+
+test "skips go as far as step 6" {
+  var sitting = sitting_with_best_run()
+  sitting.get_stuck()
+  for number in 2..=6 {
+    expect sitting.screen().contains(skip_button)
+    sitting.play("N")
+    expect sitting.top_border().contains("Step {number} of 6") and sitting.clock() == "0:21.70"
+  }
+
+  expect sitting.screen().contains("PAUSED") and sitting.split() == "-1:23.30"
+  sitting.expect_no_skip()
+}
+
+fn Sitting.expect_no_skip(edit self) {
+  (game, screen) = (copy @game, @screen())
+  @play("Nn")
+  expect @game == game and @screen() == screen and not screen.contains("N: Skip")
+}
+
+test "N does nothing at the title, during play, in practice or at an ending, and isn't offered" {
+  var sitting = sitting_with_best_run()
+  sitting.expect_no_skip()
+
+  sitting.play("1", 5)
+  sitting.expect_no_skip()
+  sitting.play("p")
+  sitting.expect_no_skip()
+  sitting.play("rp")
+  pilot.replay(edit sitting.game, pilot.quick_welcome())
+  expect sitting.screen().contains("STEP 1 IS DONE")
+  sitting.expect_no_skip()
+
+  sitting.play("t\r", 5)
+  sitting.expect_no_skip()
+  pilot.replay(edit sitting.game, pilot.game_keys())
+  expect sitting.screen().contains("YOU GOT OUT")
+  sitting.expect_no_skip()
+}
+
+test "after a skip, the new step's ghost sets off when play resumes" {
+  var sitting = sitting_with_best_run()
+  sitting.play("2")
+  pilot.replay(edit sitting.game, pilot.stage_keys(1))
+  sitting.play("t")
+  sitting.get_stuck()
+  sitting.play("N", 5)
+  sitting.play("p", 10)
+  expect sitting.place_of('▮') == (3, 19) and sitting.place_of('▯') == (13, 19)
+}
+
+test "the step after a skip is timed from its own start, and can set its record" {
+  var sitting = sitting_with_best_run()
+  sitting.get_stuck()
+  sitting.play("Np")
+  pilot.replay(edit sitting.game, pilot.keys_taking(1, 280))
+  expect sitting.top_border().contains("Step 3 of 6") and sitting.split() == "-0:00.70"
+
+  sitting.play("pT")
+  expect sitting.steps()[..2] == ["0:21.00", "0:19.60"]
+  expect sitting.row("Best run") == "Best run 2:06.00 Sum of bests 2:04.60"
+}
+
+test "a skip opens no step for practice, but finishing a later one does" {
+  var sitting = Sitting.new()
+  sitting.play("\rpnnp")
+  expect sitting.split() == ""
+
+  pilot.replay(edit sitting.game, pilot.keys_taking(2, 300))
+  sitting.play("pnt")
+  expect sitting.steps() == ["open", "locked", "0:21.00", "open", "locked", "locked"]
+}

@@ -93,7 +93,11 @@ fn dialog_lines(game: Game, saving: Status) -> List<Text> {
       "",
       "At the title, 1-6 practice one step. In practice, R zeroes the clock.",
       "",
-      "[ Enter: Continue ]   [ T: Title ]",
+      if game.can_skip() {
+        "[ Enter: Continue ]   [ N: Skip this step ]   [ T: Title ]"
+      } else {
+        "[ Enter: Continue ]   [ T: Title ]"
+      },
     ]
     :escaped if game.is_practice => practice_ending(game)
     :escaped => run_ending(game)

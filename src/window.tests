@@ -301,6 +301,19 @@ fn Watcher.roll_back(edit self) {
   @check()
 }
 
+// Pauses, presses N and resumes.
+fn Watcher.skip(edit self) {
+  if @game.mode is :escaped { return }
+  stage_index = @game.stage_index
+  @session.send_keys("pNp")
+  _ = @look()
+  expect @game.stage_index == min(stage_index + 1, 5)
+  if @game.stage_index != stage_index {
+    @history.clear()
+    @check()
+  }
+}
+
 fn keys_for(stage_index: Size, route: Str) -> List<Move?> {
   var scene = Scene.new(stages.all[stage_index])
   pilot.follow(edit scene, pilot.parse(route))
@@ -373,8 +386,26 @@ test "the door's sign and the notice follow the bars, and a sealed stage can be 
   expect watcher.game.stage_index == 5
 }
 
+test "a warning doesn't carry over a skip" {
+  set_time_limit(120s)
+  var watcher = Watcher.new(2)
+  watcher.play(List.filled<Move?>(300, none))
+  for key in pilot.stage_keys(2) {
+    watcher.play([key])
+    if watcher.history.last_items(1)[0].any(bar => bar.is_lit) { break }
+  }
+
+  expect watcher.game.stage_index == 2 and watcher.game.scene.folders[0].is_warning()
+  watcher.skip()
+  watcher.play(List.filled<Move?>(40, none))
+  sight = watcher.look()
+  expect watcher.game.stage().folders.count(icon => sight.text(icon.x, icon.y, 3) == "[+]") == 5
+  expect watcher.history.size == 41 and watcher.history.all(bars => bars == watcher.history[0])
+  expect watcher.history[0].all(bar => not bar.is_lit)
+}
+
 type Ticks = Int where 0 <= it <= 12
-type Slip = press(Move, Ticks) | roll_back
+type Slip = press(Move, Ticks) | roll_back | skip
 type Slips = List<Slip> where it.size <= 12
 
 test "the window keeps the rules when a player strays" (stage: u8, progress: u8, slips: Slips) {
@@ -386,6 +417,7 @@ test "the window keeps the rules when a player strays" (stage: u8, progress: u8,
     match slip {
       :press(move, ticks) => watcher.play([some(move)] + List.filled<Move?>(ticks, none))
       :roll_back => watcher.roll_back()
+      :skip => watcher.skip()
     }
   }
 }
