@@ -104,8 +104,9 @@ pub fn Game.stage(self) -> read Stage { stages.all[@stage_index] }
 
 pub fn Game.is_on_last_stage(self) -> Bool { @stage_index == stages.all.size - 1 }
 
-// The time of a step that this run has finished.
-pub fn Game.step_ticks(self, step: Size) -> Size {
+// The time of a step that this run has left behind, or none if it was skipped.
+pub fn Game.step_ticks(self, step: Size) -> Size? {
+  if @skipped.has(step) { return none }
   @doors[step] - if step == 0 { 0 } else { @doors[step - 1] }
 }
 
@@ -114,7 +115,7 @@ pub fn Game.split(self, step: Size) -> Int? { @doors[step] - (try @to_beat.run).
 
 // Whether this run or one of its steps, having taken this long, has set the record that now stands.
 pub fn Game.is_run_record(self) -> Bool {
-  beats(@ticks, @to_beat.run_ticks()) and @records.run_ticks() == @ticks
+  @skipped.is_empty() and beats(@ticks, @to_beat.run_ticks()) and @records.run_ticks() == @ticks
 }
 
 pub fn Game.is_step_record(self, step: Size, ticks: Size) -> Bool {

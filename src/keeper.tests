@@ -109,6 +109,27 @@ test "a run is raced against an earlier game's, which quitting prints" with scen
   })
 }
 
+test "a run with a skip saves the steps that it finished, and no best run" with scenarios {
+  set_time_limit(120s)
+  run_as_written()
+  scenarios.run(main.main, autostart: false, () => {
+    first = launch()
+    play(first, "\r", idle(10))
+    play(first, "pnnnnn", idle(10))
+    expect shows(first, "Step 6 of 6") and read_file_bytes("saves/records") is none
+
+    play(first, "p", pilot.keys_taking(5, 300))
+    expect shows(first, "Welcome Skipped") and shows(first, "Time 0:21.70")
+    expect not quit(first).contains("time")
+
+    second = launch()
+    expect shows(second, "Welcome open") and screen(second).count("locked") == 4
+    expect shows(second, "Almost finished 0:21.00") and not shows(second, "Best run")
+    play(second, "6", idle(10))
+    expect shows(second, "Step 6 of 6") and shows(second, "Practice")
+  })
+}
+
 test "two games on one file keep each other's better times" with scenarios {
   set_time_limit(120s)
   run_as_written()

@@ -701,3 +701,53 @@ test "a skip opens no step for practice, but finishing a later one does" {
   sitting.play("pnt")
   expect sitting.steps() == ["open", "locked", "0:21.00", "open", "locked", "locked"]
 }
+
+test "the ending says which step was skipped, and Enter starts afresh" {
+  var sitting = sitting_with_best_run()
+  sitting.get_stuck()
+  sitting.play("Np")
+  for step in 1..6 {
+    pilot.replay(edit sitting.game, pilot.keys_taking(step, 300))
+  }
+
+  for step, stage in stages.all {
+    name = "{step + 1} {stage.title}"
+    expect sitting.row(name) == "{name} {if step == 0 { "Skipped" } else { "0:21.00" }} +0:00.70"
+  }
+
+  expect sitting.row("Time") == "Time 2:06.70" and sitting.row("Best") == "Best 2:06.00"
+  expect not sitting.screen().contains("record") and sitting.is_boxed()
+
+  sitting.play("\r")
+  expect sitting.top_border().contains("Step 1 of 6") and sitting.clock() == "0:00.00"
+  pilot.replay(edit sitting.game, pilot.game_keys())
+  expect sitting.row("Time") == "Time 1:13.78 New record"
+    and not sitting.screen().contains("Skipped")
+}
+
+test "the ending doesn't call a run with a skip the best, though it's quicker or the first" {
+  has_best = each(false, true)
+  var sitting = if has_best { sitting_with_best_run() } else { Sitting.new() }
+  sitting.play("\rpnnnnnp")
+  pilot.replay(edit sitting.game, pilot.keys_taking(5, 280))
+  screen = sitting.screen()
+  expect screen.count("Skipped") == 5 and sitting.row("Time") == "Time 0:19.60"
+  expect sitting.row("6 Almost").ends_with("New record") and screen.count("New record") == 1
+  expect not screen.contains("your best") and sitting.is_boxed()
+  expect screen.contains("Best 2:06.00") == has_best
+  expect screen.contains("A best run needs all six steps.") == not has_best
+}
+
+test "a skip isn't marked as a record when another game has just set the same time" {
+  var sitting = Sitting.new()
+  sitting.play("\r")
+  sitting.stand(300)
+  sitting.play("pnp")
+  for step in 1..6 {
+    pilot.replay(edit sitting.game, pilot.keys_taking(step, 300))
+  }
+
+  sitting.game.learn(sitting_with_best_run().game.records)
+  expect sitting.row("1 Welcome") == "1 Welcome Skipped"
+  expect sitting.row("Time") == "Time 2:06.00" and sitting.row("Best") == "Best 2:06.00"
+}

@@ -168,26 +168,32 @@ fn run_ending(game: Game) -> List<Text> {
     ticks = game.step_ticks(step)
     [
       step_name(step),
-      format_time(ticks),
+      if ticks is some(time) { format_time(time) } else { "Skipped" },
       if game.split(step) is some(split) { format_split(split) } else { "" },
-      if game.is_step_record(step, ticks) { record_mark } else { "" },
+      if ticks is some(time) and game.is_step_record(step, time) { record_mark } else { "" },
     ]
   })
 
   ["YOU GOT OUT", ""] + aligned(steps) + [
     "",
     time_line(game.ticks, game.is_run_record()),
-    if game.records.run_ticks() is some(best) and best < game.ticks {
-      "Best {format_time(best)}"
-    } else {
-      "That's your best so far."
-    },
+    best_run_line(game),
     "",
     "Setup will continue without you.",
     "Now installing update 1 of 4,096...",
     "",
     "[ Enter: Reinstall ]   [ T: Title ]   [ Q: Quit ]",
   ]
+}
+
+// A run with a skip is never the best, however quick it was.
+fn best_run_line(game: Game) -> Text {
+  best = game.records.run_ticks() else return "A best run needs all six steps."
+  if game.skipped.is_empty() and game.ticks <= best {
+    "That's your best so far."
+  } else {
+    "Best {format_time(best)}"
+  }
 }
 
 // Returns lines of one length, so that their columns still line up once they're centered.
