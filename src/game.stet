@@ -53,6 +53,9 @@ pub type Game {
   }
   claim if @mode is :title { not @is_practice and @stage_index == 0 and @ticks == 0 }
 
+  // Each step that a run has left behind was skipped, or has a record that's at least as quick.
+  claim every step in 0..@doors.size { @skipped.has(step) or is_matched(@records, @doors, step) }
+
   // Only a tick or another game changes a record, and none is ever lost.
   claim every method except [tick, learn] { @records == old @records }
   claim every method { loses_nothing(old @records, @records) }
@@ -69,6 +72,12 @@ pub spec fn is_undisturbed(before: Game, after: Game) -> Bool {
     and after.scene.tracks == before.scene.tracks
     and after.scene.work == before.scene.work
     and after.scene.folders == before.scene.folders
+}
+
+// Whether this step has a record that's no slower than the gap between its doors.
+spec fn is_matched(records: Records, doors: [Size], step: Int) -> Bool {
+  records.steps[step] is some(best)
+    and best.size <= doors[step] - (if step == 0 { 0 } else { doors[step - 1] })
 }
 
 // Whether a run or an attempt is about to begin at this step, with nothing left over from another.
@@ -204,12 +213,36 @@ pub fn Game.roll_back(edit self) {
   }
 }
 
+pub spec fn is_skippable(game: Game) -> Bool {
+  game.mode is :paused and not game.is_practice and game.stage_index < 5
+}
+
+// Whether `after` is paused at the start of the next step, with a skip in place of a door.
+pub spec fn is_skip(before: Game, after: Game) -> Bool {
+  after.stage_index == before.stage_index + 1
+    and is_at_start_of_stage(after)
+    and after.trail.is_empty()
+    and after.mode is :paused
+    and not after.is_practice
+    and after.doors == before.doors + [before.ticks]
+    and after.skipped == before.skipped + [before.stage_index]
+    and after.to_beat == before.to_beat
+}
+
 pub fn Game.can_skip(self) -> Bool {
+  claim result == is_skippable(self)
+
   @mode is :paused and not @is_practice and not @is_on_last_stage()
 }
 
 // Gives up on this step, which earns no record, and waits at the start of the next.
 pub fn Game.skip(edit self) {
+  // **A skip moves on by exactly one step,** which begins as it always does.
+  claim if is_skippable(old self) { is_skip(old self, self) } else { self == old self }
+
+  // **A skip never changes the clock.**
+  claim @ticks == old @ticks
+
   if not @can_skip() { return }
   @skipped.push(@stage_index)
   @doors.push(@ticks)
@@ -255,6 +288,11 @@ pub fn Game.tick(edit self) {
       and is_recorded(old self, self, ticked(old @scene).player)
   } else {
     @doors == old @doors and @records == old @records
+  }
+
+  // No new best run has a step that's quicker than anyone has played it, as a skip could be.
+  claim if @records.run != (old @records).run {
+    @records.run is some(run) and every step in 0..6 { is_matched(@records, run.doors, step) }
   }
 
   // The trail is where the cursor really went.

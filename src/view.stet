@@ -1,7 +1,7 @@
 // What each key does, and when the game ticks.
 import extra/term_ui as ui
 import extra/tui { Key }
-import ./game { Game, is_at_start_of_stage, is_undisturbed, tick_time }
+import ./game { Game, is_at_start_of_stage, is_skip, is_skippable, is_undisturbed, tick_time }
 import ./keeper { Keeper }
 import ./window
 
@@ -50,6 +50,12 @@ fn handle_key(edit game: Game, key: Key) {
       and game.stage_index == (old game).stage_index
       and game.mode == (old game).mode
       and if game.mode is :title | :escaped { game == old game } else { is_at_start_of_stage(game) }
+  }
+
+  // **A skip moves on by exactly one step, and never changes the clock.**
+  claim if key is :char('n' | 'N') {
+    game.ticks == (old game).ticks
+      and if is_skippable(old game) { is_skip(old game, game) } else { game == old game }
   }
 
   claim game.records == (old game).records

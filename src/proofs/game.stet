@@ -9,16 +9,18 @@ fn is_same_play(a: Game, b: Game) -> Bool {
     and a.scene == b.scene
     and a.ticks == b.ticks
     and a.doors == b.doors
+    and a.skipped == b.skipped
 }
 
 // All that can happen between the start of a run or an attempt and the return to the title.
-pub type Input = tick | press(Move) | roll_back | pause | play
+pub type Input = tick | press(Move) | roll_back | skip | pause | play
 
 fn receive(edit game: Game, input: Input) {
   match input {
     :tick => game.tick()
     :press(move) => game.press(move)
     :roll_back => game.roll_back()
+    :skip => game.skip()
     :pause => game.pause()
     :play => game.play()
   }
