@@ -105,6 +105,10 @@ fn main() {
   second.send("\ra")
   second.wait_for("▯")
   second.wait_for("│▮")
+  second.send("p")
+  second.wait_for("N: Skip this step")
+  second.send("n")
+  second.wait_for("Step 2 of 6")
   second.send("q")
 
   // Read to the end, since it can't end while the terminal's buffer is full.
