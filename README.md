@@ -41,6 +41,9 @@ lists them, and a step can be practiced once it or the one before has a record. 
 border shows how far behind (`+`) or ahead of (`-`) your best run you were at the last door. A dim
 `▯` retraces your best time for the step.
 
+If you're stuck, pause and press N. The clock carries on with no penalty, and the steps that you do
+finish still set their records. The skipped step sets none, and that run can't be your best.
+
 Each record is saved as you earn it, with its ghost, in the first of these that's given or set:
 
 1. the file that `--records PATH` names
@@ -63,8 +66,8 @@ These hold of the game's state, for any layout and any keys. The proofs stop sho
   work for it has counted out its whole warning. The count starts when the cursor touches the
   folder, and goes up by one in each tick. No work is made up or lost as a folder empties.
 - **Keys and pauses.** No key changes a bar, a folder or the clock by itself, apart from R, Enter at
-  an ending, 1 to 6 at the title, and T in a pause or at an ending. A tick changes nothing unless
-  the game is being played.
+  an ending, 1 to 6 at the title, N in a pause, and T in a pause or at an ending. A tick changes
+  nothing unless the game is being played.
 - **Stomps.** A stomp finishes all of a task whose track is right below the cursor, filled or empty,
   once its folder has given up all of its work. No other task is finished, and a tick undoes none.
 - **Floors.** The cursor stands only on a filled cell, by the counts as they are after any slide or
@@ -72,22 +75,27 @@ These hold of the game's state, for any layout and any keys. The proofs stop sho
   row, a cursor with nothing below it is in a plain fall within 13 ticks.
 - **No short cuts.** Within a screen, a tick moves the cursor by at most one column and one row,
   unless it takes it from the last row back to the start.
-- **Doors.** A screen ends just when a tick leaves the cursor in a door with no filled cell on top.
-  The next screen then begins, or after the last one, the run ends. In practice, the attempt ends.
+- **Doors.** Unless it's skipped, a screen ends just when a tick leaves the cursor in a door with no
+  filled cell on top. The next screen then begins, or after the last one, the run ends. In practice,
+  the attempt ends.
 - **Sealed doors.** A door counts as sealed just when a bar would cover it even with every folder
   emptied. It's then shut, and stays so until a roll back.
 - **Rolling back.** During play or a pause, R puts the bars, the folders and the cursor back just as
   the screen began. It doesn't end a pause. It leaves a run's clock alone, and zeroes an attempt's.
+- **Skips.** In a run's pause before step 6, N moves on by exactly one step, and stays paused. That
+  step is laid out as it always is, and is timed from its own start. Anywhere else, N does nothing.
+  It never changes the clock or a record.
 - **Times.** The clock starts each run or attempt at zero, and counts each tick of play and no
-  other. A run passes its six doors in order, and each of its ticks belongs to just one step.
+  other. A run finishes or skips its six steps in order, and each of its ticks belongs to just one.
 - **Records.** A door sets its step's record just when the step took strictly fewer ticks, and the
-  record is then where the cursor was after each of them. The best run is set just when a whole run
-  ends in strictly fewer ticks, and never by practice. Nothing else changes a record, apart from
-  taking in one from the file that's at least as good. None is lost or gets slower.
+  record is then where the cursor was after each of them. The best run is set just when a run with
+  no skip ends in strictly fewer ticks, and never by practice. None of its steps is then quicker
+  than that step's record. Nothing else changes a record, apart from taking in one from the file
+  that's at least as good. None is lost or gets slower.
 - **Practice.** From the title, a step starts just when it's the first, or it or the one before has
   a record.
 - **The ghost.** Two games that differ only in their records, and so in their ghosts, keep the same
-  bars, cursor and times through any move, roll back, pause or tick.
+  bars, cursor and times through any move, roll back, skip, pause or tick.
 - **Merging.** Records read back from their bytes as they were. Merging with a file's bytes keeps
   the better of each record, and gives nothing to write if they can't be read. A game that couldn't
   read the file at its start never saves. Getting those bytes to and from the disk is only tested.
@@ -106,6 +114,7 @@ The proofs are about calls that return, so they don't rule out a panic.
 - That a tick takes 70 ms and a warning 18 ticks, how a time is written, and which time
   is printed at the end.
 - The title's records and their sum, the splits, the endings and their marks, and that they fit.
+- That the pause offers N just when it would work, and what the ending says of a skip.
 - Where the ghost is drawn, that it changes no other cell, and that G hides it.
 - Saving: where the file is, that a record is in it by the time that the window shows it, that a
   kill or a power cut leaves the old records or the new, that games which save at once lose nothing,
