@@ -57,14 +57,15 @@ again at the next record and when you quit.
 
 ## What's proved
 
-These hold of the game's state, for any layout and any keys. The proofs stop short of the drawing.
+These rules are proved of the game as it's held in memory, for any layout and any play. Reading the
+keyboard, drawing the window, and loading and saving the file are only tested.
 
 - **Bars.** A bar's floor is its finished work divided by its known work, rounded down to whole
   cells. It's full only when all of its known work is done. A parent's counts always equal the sums
   of its children's.
-- **Warnings.** Within a screen, a bar gets shorter only by a roll back, or once a folder that holds
-  work for it has counted out its whole warning. The count starts when the cursor touches the
-  folder, and goes up by one in each tick. No work is made up or lost as a folder empties.
+- **Warnings.** Within a screen, a bar gets shorter only by a roll back, or after the whole warning
+  of a folder that holds work for it. The warning starts when the cursor touches the folder, and no
+  tick of it is left out. No work is made up or lost as a folder empties.
 - **Keys and pauses.** No key changes a bar, a folder or the clock by itself, apart from R, Enter at
   an ending, 1 to 6 at the title, N in a pause, and T in a pause or at an ending. A tick changes
   nothing unless the game is being played.
@@ -72,33 +73,36 @@ These hold of the game's state, for any layout and any keys. The proofs stop sho
   once its folder has given up all of its work. No other task is finished, and a tick undoes none.
 - **Floors.** The cursor stands only on a filled cell, by the counts as they are after any slide or
   stomp. It drops a row at a time, and only into a cell that's empty at that moment. Above the last
-  row, a cursor with nothing below it is in a plain fall within 13 ticks.
+  row, a cursor with nothing below it is in free fall within 13 ticks.
 - **No short cuts.** Within a screen, a tick moves the cursor by at most one column and one row,
   unless it takes it from the last row back to the start.
 - **Doors.** Unless it's skipped, a screen ends just when a tick leaves the cursor in a door with no
   filled cell on top. The next screen then begins, or after the last one, the run ends. In practice,
   the attempt ends.
 - **Sealed doors.** A door counts as sealed just when a bar would cover it even with every folder
-  emptied. It's then shut, and stays so until a roll back.
+  emptied. It's then shut, and stays so until a roll back. A door that isn't sealed may still be
+  out of reach for good.
 - **Rolling back.** During play or a pause, R puts the bars, the folders and the cursor back just as
-  the screen began. It doesn't end a pause. It leaves a run's clock alone, and zeroes an attempt's.
+  the screen began. It doesn't end a pause. It zeroes the clock in practice, but not in a run.
 - **Skips.** In a run's pause before step 6, N moves on by exactly one step, and stays paused. That
   step is laid out as it always is, and is timed from its own start. Anywhere else, N does nothing.
   It never changes the clock or a record.
-- **Times.** The clock starts each run or attempt at zero, and counts each tick of play and no
-  other. A run finishes or skips its six steps in order, and each of its ticks belongs to just one.
-- **Records.** A door sets its step's record just when the step took strictly fewer ticks, and the
-  record is then where the cursor was after each of them. The best run is set just when a run with
-  no skip ends in strictly fewer ticks, and never by practice. None of its steps is then quicker
-  than that step's record. Nothing else changes a record, apart from taking in one from the file
-  that's at least as good. None is lost or gets slower.
-- **Practice.** From the title, a step starts just when it's the first, or it or the one before has
-  a record.
+- **Times.** The clock starts each run or practice at zero, and counts each tick of play and no
+  other. A run finishes or skips its six steps in order, and each tick counts toward just one step.
+- **Records.** Finishing a step sets its record just when it has none, or the new time is lower. The
+  record keeps where the cursor was after each tick, which is its ghost.
+- **The best run.** Finishing a run with no skip makes it the best just when there's none, or its
+  time is lower. Practice never does. No step of a new best run is quicker than that step's record.
+- **Keeping records.** Nothing else changes a record, apart from taking in one from the file that's
+  at least as good. While the game is open, none is lost or gets slower.
+- **Practice.** A step can be practiced from the title just when it's the first, or it or the one
+  before has a record.
 - **The ghost.** Two games that differ only in their records, and so in their ghosts, keep the same
   bars, cursor and times through any move, roll back, skip, pause or tick.
-- **Merging.** Records read back from their bytes as they were. Merging with a file's bytes keeps
-  the better of each record, and gives nothing to write if they can't be read. A game that couldn't
-  read the file at its start never saves. Getting those bytes to and from the disk is only tested.
+- **Merging.** Records that are turned into bytes read back the same. Merging with a file's bytes
+  keeps the better of each record, and gives nothing to write if those bytes can't be read. Once a
+  game has marked its file as unreadable, its saves write nothing. That it marks a bad file at the
+  start is only tested.
 
 The proofs are about calls that return, so they don't rule out a panic.
 
@@ -116,11 +120,12 @@ The proofs are about calls that return, so they don't rule out a panic.
 - The title's records and their sum, the splits, the endings and their marks, and that they fit.
 - That the pause offers N just when it would work, and what the ending says of a skip.
 - Where the ghost is drawn, that it changes no other cell, and that G hides it.
-- Saving: where the file is, that a record is in it by the time that the window shows it, that a
-  kill or a power cut leaves the old records or the new, that games which save at once lose nothing,
-  that a damaged file is refused and left alone, and what's said when a save fails.
-- Running, the shape of a jump, the return to the start after a fall, and which key moves, pauses
-  or quits.
+- Saving: where the file is, that a game loads it at the start, that a record is in it by the time
+  that the window shows it, that a kill or a power cut leaves the old records or the new, that games
+  which save at once lose nothing, that a damaged file is refused and left alone, and what's said
+  when a save fails.
+- Running, the shape of a jump, the return to the start after a fall, which key moves, pauses or
+  quits, and which step each number starts.
 
 That a bar never has more work finished than known is checked at run time, and so is that a layout
 starts the cursor above the last row, and that a best run has six times in order.
