@@ -1,11 +1,12 @@
 // The ticket's cases of saving, in which each game is the real main on a simulated machine.
 import file_details
 import io
+import system
 import tasks
 import unix { SignalKind }
 import server/scenarios {
-  DiskFault, HostProcess, becomes_true, main_host, read_file_bytes, set_disk_fault, start_command,
-  write_file,
+  DiskFault, HostProcess, becomes_true, main_host, read_file_bytes, remove_file, set_disk_fault,
+  start_command, write_file,
 }
 import extra/tui
 import ./game { tick_time }
@@ -215,5 +216,69 @@ test "a kill in a save leaves the old record or the new, and SIGTERM lets it fin
     // Nothing that it left behind gets in the way of the next save.
     best = save_step(1, 300).step_ticks(0)
     expect best == 79 or (signal is :kill and best == 80)
+  })
+}
+
+const usual_file = "/home/me/.local/share/almost-finished/records"
+const xdg_file = "/xdg/almost-finished/records"
+const kept_file = "/home/me/kept"
+
+// Writes a file whose only record is step 1 in 0:21.00.
+fn write_good_file(path: Str) {
+  _ = save_step(0, 300)
+  write_file(path, read_file_bytes("saves/records") else panic("nothing was saved"))
+  remove_file("saves/records")
+}
+
+fn make_link(at: Str, target: Str) {
+  main_host().run_function(() => {
+    io.make_folders(system.any_path(at.cut_last('/').0)) catch e { panic("{e}") }
+    file_details.make_symlink(system.any_path(target), system.any_path(at)) catch e { panic("{e}") }
+  })
+}
+
+fn is_link(at: Str, target: Str) -> Bool {
+  main_host().run_function(() => {
+    (file_details.link_target(system.any_path(at)) == target.bytes) catch _ { false }
+  })
+}
+
+// Finishes step 1 in 0:19.60, and returns what quitting then prints.
+fn finish_and_quit(game: HostProcess) -> Text {
+  play(game, "1", pilot.keys_taking(0, 280))
+  expect shows(game, "Time 0:19.60")
+  quit(game)
+}
+
+test "records whose usual name is a link are kept in the file that it leads to" with scenarios {
+  set_time_limit(120s)
+  run_as_written()
+  (setting, link, arguments) = each(
+    ("UNUSED=1", usual_file, ""),
+    ("UNUSED=1", usual_file, "--records /home/me/.local/share/almost-finished/records"),
+    ("XDG_DATA_HOME=/xdg", xdg_file, ""),
+  )
+
+  scenarios.run(main.main, autostart: false, settings: ["HOME=/home/me", setting], () => {
+    write_good_file(kept_file)
+    make_link(link, kept_file)
+    game = launch(arguments)
+    expect shows(game, "Welcome 0:21.00") and not shows(game, "can't be read")
+    expect finish_and_quit(game) == "" and is_link(link, kept_file)
+    expect shows(launch("--records {kept_file}"), "Welcome 0:19.60")
+  })
+}
+
+test "a link to something else is announced, and both it and that file are left alone"
+    with scenarios {
+  run_as_written()
+  scenarios.run(main.main, autostart: false, settings: ["HOME=/home/me"], () => {
+    write_file("/home/me/notes/hello", "hello")
+    make_link(usual_file, "/home/me/notes/hello")
+    game = launch("")
+    expect shows(game, "records can't be read")
+    expect finish_and_quit(game).contains("isn't a file of records")
+    expect is_link(usual_file, "/home/me/notes/hello")
+    expect read_file_bytes("/home/me/notes/hello") == "hello".bytes
   })
 }
