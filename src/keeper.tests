@@ -282,3 +282,55 @@ test "a link to something else is announced, and both it and that file are left 
     expect read_file_bytes("/home/me/notes/hello") == "hello".bytes
   })
 }
+
+type Linking = no_link | absolute | relative | chain | dangling | whole_folder
+
+// Lays out links of this kind for the name `records` in a folder, and returns where that leads.
+fn link_up(folder: Str, linking: Linking) -> Text {
+  (name, target) = ("{folder}/records", "/dotfiles/game/records")
+  write_file("/dotfiles/game/notes", "hello")
+  match linking {
+    :no_link => return name
+    :absolute | :dangling => make_link(name, target)
+    :relative => make_link(name, "{"../".repeat(folder.count("/"))}dotfiles/game/records")
+    :chain => {
+      make_link(name, kept_file)
+      make_link(kept_file, target)
+    }
+    :whole_folder => make_link(folder, "/dotfiles/game")
+  }
+
+  target
+}
+
+fn files_other_than(path: Str) -> Map<Text, List<u8>> {
+  var files = main_host().edit_disk((edit disk) => copy disk.files)
+  _ = files.swap_remove(path)
+  files
+}
+
+test "in each place, through each kind of link, the records are kept and no other file changes"
+    with scenarios {
+  set_time_limit(120s)
+  run_as_written()
+  linking = each(Linking.all)
+  (setting, folder, is_named) = each(
+    ("UNUSED=1", "/home/me/.local/share/almost-finished", each(false, true)),
+    ("XDG_DATA_HOME=/xdg", "/xdg/almost-finished", each(false, true)),
+    ("XDG_DATA_HOME=/xdg", "/elsewhere/saves", true),
+  )
+
+  scenarios.run(main.main, autostart: false, settings: ["HOME=/home/me", setting], () => {
+    target = link_up(folder, linking)
+    if linking is not :dangling { write_good_file(target) }
+    others = files_other_than(target)
+
+    game = launch(if is_named { "--records {folder}/records" } else { "" })
+    expect shows(game, if linking is :dangling { "Welcome open" } else { "Welcome 0:21.00" })
+    play(game, "1", pilot.quick_welcome())
+    expect quit(game) == "" and files_other_than(target) == others
+    for name in [target, "{folder}/records"] {
+      expect shows(launch("--records {name}"), "Welcome 0:05.53")
+    }
+  })
+}
