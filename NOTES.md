@@ -18,6 +18,8 @@ None.
 9. **The ghost changes nothing.** The same keys give the same bars and times with it or without it.
 10. **A skip moves on by exactly one step,** and that step begins just as it always does.
 11. **A skip never changes the clock.**
+12. **My records are where README.md says.** They're loaded from and saved to that place, whether or
+    not it's a link.
 
 ## Other rules
 - The screens are a fixed series with an exit, and the installer carries on after the cursor leaves.
@@ -54,6 +56,8 @@ None.
   drawn, including the spaces in a caption.
 - A record is saved in the tick that earns it. A save keeps the better of the file's time and this
   game's, for each step and for the run, and waits up to 2 seconds for another game's save.
+- A link to a missing file counts as no records, and the first save makes that file. If the folder
+  that it would be in is missing too, the save fails.
 - A game sees another game's times only when it starts or saves.
 - A file that can't be read at the start, even an empty one, is left alone until the game quits, and
   quitting says so too. One that goes bad later is also left alone, which makes a save fail.

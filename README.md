@@ -51,6 +51,9 @@ Each record is saved as you earn it, with its ghost, in the first of these that'
 3. `%LOCALAPPDATA%\almost-finished\records`, on Windows
 4. `~/.local/share/almost-finished/records`
 
+If that name is a symbolic link, the game loads and saves the file that it leads to, and the link
+stays a link.
+
 Several games can share the file. If it can't be read, the title says so and the game leaves it
 alone, so move it away to start afresh. If a save fails, the window says so, and the game tries
 again at the next record and when you quit.
@@ -120,10 +123,10 @@ The proofs are about calls that return, so they don't rule out a panic.
 - The title's records and their sum, the splits, the endings and their marks, and that they fit.
 - That the pause offers N just when it would work, and what the ending says of a skip.
 - Where the ghost is drawn, that it changes no other cell, and that G hides it.
-- Saving: where the file is, that a game loads it at the start, that a record is in it by the time
-  that the window shows it, that a kill or a power cut leaves the old records or the new, that games
-  which save at once lose nothing, that a damaged file is refused and left alone, and what's said
-  when a save fails.
+- Saving: where the file is, that a link is followed and no other file changes, that a game loads it
+  at the start, that a record is in it by the time that the window shows it, that a kill or a power
+  cut leaves the old records or the new, that games which save at once lose nothing, that a damaged
+  file is refused and left alone, and what's said when a save fails.
 - Running, the shape of a jump, the return to the start after a fall, which key moves, pauses or
   quits, and which step each number starts.
 

@@ -2,8 +2,9 @@ stet 55 sha384:26ddffcae810c9e652173bd82c143449b901fbec22662ef3d37be99e9c436ea6b
 
 // All that this program may access. If its code needs more, stet check says what to add.
 limits src/main.stet
-  // Check warns that it can't trace the folders above this file, but a save can make them.
+  // List only files. If a folder were listed, a link in it couldn't lead to records elsewhere.
+  // Check warns that it can't trace the folders above them, but a save can make those.
   may edit $--records
-  may edit $XDG_DATA_HOME/almost-finished, $LOCALAPPDATA/almost-finished
-  may edit $HOME/.local/share/almost-finished
+  may edit $XDG_DATA_HOME/almost-finished/records, $LOCALAPPDATA/almost-finished/records
+  may edit $HOME/.local/share/almost-finished/records
   may run nothing
