@@ -334,3 +334,18 @@ test "in each place, through each kind of link, the records are kept and no othe
     }
   })
 }
+
+test "LOCALAPPDATA doesn't move the records on Linux" with scenarios {
+  set_time_limit(120s)
+  run_as_written()
+  (value, has_file) = (each("/home/me/win", `C:\Users\me\AppData\Local`), each(true, false))
+  setting = "LOCALAPPDATA={value}"
+  scenarios.run(main.main, autostart: false, settings: ["HOME=/home/me", setting], () => {
+    if has_file { write_good_file(usual_file) }
+    game = launch("")
+    expect shows(game, if has_file { "Welcome 0:21.00" } else { "Welcome open" })
+    expect finish_and_quit(game) == ""
+    expect shows(launch("--records {usual_file}"), "Welcome 0:19.60")
+    expect main_host().edit_disk((edit disk) => not disk.is_folder(value))
+  })
+}
