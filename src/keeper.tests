@@ -1,9 +1,9 @@
 // The ticket's cases of saving, in which each game is the real main on a simulated machine.
 import file_details
 import io
-import system
+import system { FakeEnv }
 import tasks
-import unix { SignalKind }
+import unix { FakeProcess, OperatingSystem, SignalKind }
 import server/scenarios {
   DiskFault, HostProcess, becomes_true, main_host, read_file_bytes, remove_file, set_disk_fault,
   start_command, write_file,
@@ -221,6 +221,7 @@ test "a kill in a save leaves the old record or the new, and SIGTERM lets it fin
 
 const usual_file = "/home/me/.local/share/almost-finished/records"
 const xdg_file = "/xdg/almost-finished/records"
+const windows_file = "/win/almost-finished/records"
 const kept_file = "/home/me/kept"
 
 // Writes a file whose only record is step 1 in 0:21.00.
@@ -348,4 +349,39 @@ test "LOCALAPPDATA doesn't move the records on Linux" with scenarios {
     expect shows(launch("--records {usual_file}"), "Welcome 0:19.60")
     expect main_host().edit_disk((edit disk) => not disk.is_folder(value))
   })
+}
+
+test "the place is README.md's, on each system and with any mix of its variables"
+    with Env = FakeEnv.new(), Process = FakeProcess.new() {
+  running_on = each(OperatingSystem.all)
+  Process.system.answer_next(running_on)
+
+  var expected = List<Text>()
+  for (name, value, file, counts) in [
+    ("XDG_DATA_HOME", "/xdg", xdg_file, true),
+    ("LOCALAPPDATA", "/win", windows_file, running_on is :windows),
+    ("HOME", "/home/me", usual_file, true),
+  ] {
+    if each(false, true) {
+      Env.vars[name] = value
+      if counts { expected.push(file) }
+    }
+  }
+
+  expect find_place(none)?.file.display() == expected.first()
+}
+
+test "on Linux, a file under LOCALAPPDATA is left alone unless --records names it" with scenarios {
+  run_as_written()
+  scenarios.run(
+    main.main,
+    autostart: false,
+    settings: ["HOME=/home/me", "LOCALAPPDATA=/win"],
+    () => {
+      write_good_file(windows_file)
+      others = files_other_than(usual_file)
+      expect finish_and_quit(launch("")) == "" and files_other_than(usual_file) == others
+      expect shows(launch("--records {windows_file}"), "Welcome 0:21.00")
+    },
+  )
 }
