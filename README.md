@@ -48,7 +48,7 @@ Each record is saved as you earn it, with its ghost, in the first of these that'
 
 1. the file that `--records PATH` names
 2. `$XDG_DATA_HOME/almost-finished/records`
-3. `%LOCALAPPDATA%\almost-finished\records`, on Windows
+3. `%LOCALAPPDATA%\almost-finished\records`, on Windows only
 4. `~/.local/share/almost-finished/records`
 
 If that name is a symbolic link, the game loads and saves the file that it leads to, and the link

@@ -1,6 +1,7 @@
 // Saves one game's records as they're earned, and remembers whether that has gone wrong.
 import cli
 import settings
+import unix
 import ./game { Game, is_undisturbed }
 import ./record_file
 import ./records { Records }
@@ -22,8 +23,9 @@ pub fn find_place(chosen: cli.File?) -> Place? {
     return Place { folder: "{file.setting().parent_folder()}", file: file.path() }
   }
 
+  is_windows = Process.system() is :windows
   folder = try (settings.path("XDG_DATA_HOME/almost-finished")
-    else settings.path("LOCALAPPDATA/almost-finished")
+    else (if is_windows { settings.path("LOCALAPPDATA/almost-finished") } else { none })
     else settings.path("HOME/.local/share/almost-finished"))
   Place { folder, file: "{folder}/records" }
 }

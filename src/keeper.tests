@@ -247,7 +247,9 @@ fn is_link(at: Str, target: Str) -> Bool {
 // Finishes step 1 in 0:19.60, and returns what quitting then prints.
 fn finish_and_quit(game: HostProcess) -> Text {
   play(game, "1", pilot.keys_taking(0, 280))
-  expect shows(game, "Time 0:19.60")
+
+  // The ending is drawn once the save is over.
+  expect becomes_true(1s, () => shows(game, "Time 0:19.60"))
   quit(game)
 }
 
