@@ -76,6 +76,12 @@ pub const finishing_every_dependency = """
   to 46, jump, to 75, stomp
   """
 
+// The last stomp is of samples.
+pub const finishing_docs_and_samples = """
+  to 20, to 27, stop, wait 45, jump, wait 4, stomp
+  to 37, jump, to 43, stomp
+  """
+
 // This begins after a fall from the top bar, and wins back just enough of it.
 pub const second_try_at_the_exit = """
   to 20, jump, to 39, jump, to 45, stop, land

@@ -386,6 +386,42 @@ test "the door's sign and the notice follow the bars, and a sealed stage can be 
   expect watcher.game.stage_index == 5
 }
 
+const lost_notice = "Too much is finished to get out. Press R to roll back."
+
+fn Watcher.follow(edit self, route: Str) {
+  var scene = copy @game.scene
+  @play(pilot.follow(edit scene, pilot.parse(route)))
+}
+
+// Whether step 5's top bar has this count, and the bottom border has this message.
+fn Watcher.sees(edit self, count: Str, message: Str) -> Bool {
+  sight = @look()
+  sight.line(6).contains("Installing {count} ") and sight.line(field_rows).contains(" {message} ")
+}
+
+test "step 5 says to roll back once docs and samples are finished, until the door is sealed" {
+  set_time_limit(120s)
+  var watcher = Watcher.new(4)
+  hint = stages.all[4].hint
+
+  // A stomp finishes its task a tick before the cursor stands on it.
+  keys = keys_for(4, walkthrough.finishing_docs_and_samples)
+  watcher.play(keys[..keys.size - 2])
+  expect watcher.sees("8/27", hint)
+
+  watcher.play([none])
+  expect watcher.sees("13/27", lost_notice) and watcher.look().text(62, 7, 6) == "║NEXT║"
+
+  watcher.follow("to 12, stop, land, to 8, stop, jump, wait 4, stomp")
+  expect watcher.sees("17/27", lost_notice)
+
+  watcher.follow("to 16, jump, to 37, jump, to 54, jump, to 61, stomp")
+  expect watcher.sees("23/27", "the door is sealed.")
+
+  watcher.roll_back()
+  expect watcher.sees("3/3", hint)
+}
+
 test "a warning doesn't carry over a skip" {
   set_time_limit(120s)
   var watcher = Watcher.new(2)
