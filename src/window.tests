@@ -8,6 +8,7 @@ import ./keeper { Keeper, Place }
 import ./pilot
 import ./player { Move, Player }
 import ./scene { Scene }
+import ./search { Search }
 import ./sight { Sight }
 import ./stage { Bar, Door, Stage, Track }
 import ./view
@@ -420,6 +421,32 @@ test "step 5 says to roll back once docs and samples are finished, until the doo
 
   watcher.roll_back()
   expect watcher.sees("3/3", hint)
+}
+
+fn says_to_roll_back(game: Game) -> Bool {
+  var screen = Frame.new((80, 24))
+  paint(edit screen, game, shows_ghost: false, saving: :saved)
+  Sight.new(screen).line(field_rows).contains("Press R to roll back.")
+}
+
+test "however step 5 is played, it says to roll back just when no play can finish it" {
+  set_time_limit(120s)
+  var game = Game.new()
+  game.play()
+  game.pause()
+  for _ in 0..4 { game.skip() }
+  game.play()
+
+  search = Search.new(game)
+  is_told = search.examples.map(says_to_roll_back)
+  for at, position in search.positions {
+    if is_told[position.progress] {
+      expect not search.can_win[at]
+    } else {
+      // A stomp can't be called off, and is judged in the tick that it finishes its task.
+      expect search.can_win[at] or position.player.motion is :stomping
+    }
+  }
 }
 
 test "a warning doesn't carry over a skip" {
