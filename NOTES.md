@@ -20,11 +20,15 @@ None.
 11. **A skip never changes the clock.**
 12. **My records are where README.md says.** They're loaded from and saved to that place, whether or
     not it's a link.
+13. **Step 5 tells me to roll back just when I can't finish it otherwise.** A stomp that's still
+    dropping counts from the tick in which it finishes its task.
 
 ## Other rules
 - The screens are a fixed series with an exit, and the installer carries on after the cursor leaves.
-- Finishing too much work can seal a door. The game says so only once it's sealed, even if the
-  screen was lost earlier, and offers a roll back.
+- Finishing too much work can seal a door. The bottom border then says so, and offers a roll back.
+- Step 5 is lost sooner, from the tick in which docs and samples are both finished. Until the door
+  is sealed, the border says `Too much is finished to get out. Press R to roll back.`, in a run or
+  practice, paused or not. The door's sign still follows only the bar on top of it.
 - A folder opens once. Its warning lasts 18 ticks of 70 ms, and then it adds one unit of known work
   in each tick. Every bar that totals its tasks flashes, even one that rounding leaves as long.
 - Warnings blink in time with the clock, three ticks lit and three dark. A bar stays lit while it

@@ -8,6 +8,8 @@ installation that will never end. Only the filled part of a bar holds you up.
   tasks flash, and then slide back from under you.
 - **A door** is shut while a bar lies on top of it, so sometimes you need the bad news.
 
+If you finish so much that you can't get out, the bottom border tells you to roll back.
+
 There are six screens, and your score is the time that you take to reach the exit.
 
 ## Playing
@@ -112,12 +114,14 @@ The proofs are about calls that return, so they don't rule out a panic.
 ## What's only tested
 
 - That the window shows all of that: the counts, the lengths, the colors, the flashing, what a stomp
-  would fill, the cursor, the door's sign, the sealed notice and the clock. The tests type keys and
-  read the whole window after every tick, in scripted and random play.
+  would fill, the cursor, the door's sign, the notices to roll back and the clock. The tests type
+  keys and read the whole window after every tick, in scripted and random play.
 - That a bar blinks all through each folder's warning, however the folders overlap.
 - That a screen begins with the counts, folders and cursor that its layout gives.
 - That each screen can be finished, and can't be finished before its bars have changed. One test
   wins the whole game from the keyboard.
+- That step 5 says to roll back just when no play could finish it, once any stomp has landed. The
+  test searches every position that the step can get into.
 - That a tick takes 70 ms and a warning 18 ticks, how a time is written, and which time
   is printed at the end.
 - The title's records and their sum, the splits, the endings and their marks, and that they fit.

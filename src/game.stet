@@ -113,6 +113,10 @@ pub fn Game.stage(self) -> read Stage { stages.all[@stage_index] }
 
 pub fn Game.is_on_last_stage(self) -> Bool { @stage_index == stages.all.size - 1 }
 
+pub fn Game.is_at_dead_end(self) -> Bool {
+  @stage().dead_end is some(tasks) and tasks.all(name => @scene.is_task_finished(name))
+}
+
 // The time of a step that this run has left behind, or none if it was skipped.
 pub fn Game.step_ticks(self, step: Size) -> Size? {
   if @skipped.has(step) { return none }

@@ -141,6 +141,11 @@ pub fn Scene.is_revealed(self, bar: Size) -> Bool {
   not @folders.any(folder => folder.hidden_work.has(bar))
 }
 
+pub fn Scene.is_task_finished(self, name: Str) -> Bool {
+  bar = @tracks.find_where(track => track.name == name) else panic("no task is named {name}")
+  @is_revealed(bar) and @work.counts[bar].done == @work.counts[bar].known
+}
+
 pub fn Scene.is_door_shut(self) -> Bool {
   claim result == is_door_covered(self)
 

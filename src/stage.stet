@@ -47,4 +47,6 @@ pub data Stage {
   door: Door,
   folders: List<Icon> = [],
   root: Bar,
+  // The names of tasks that, once they're all finished, leave no way out though the door is open.
+  dead_end: List<Text>? = none,
 } where start.1 + 1 < field_rows

@@ -107,6 +107,7 @@ const dependencies = Stage {
       hidden("samples", (42, 17), 14, units: 5, folder: "lib"),
     ]),
   ]),
+  dead_end: ["docs", "samples"],
 }
 
 // The first task is so large that the climb always leaves the exit covered, until "Updates" opens.

@@ -630,6 +630,20 @@ test "a sealed door doesn't stop a skip" {
   expect sitting.top_border().contains("Step 6 of 6") and not sitting.screen().contains("sealed")
 }
 
+test "a dead end is announced in a run or practice, paused or not, until it's left behind" {
+  var sitting = sitting_with_best_run(), scene = Scene.new(stages.all[4])
+  sitting.play(each("\rpnnnnp", "5"))
+  too_much = pilot.follow(edit scene, pilot.parse(walkthrough.finishing_docs_and_samples))
+  pilot.replay(edit sitting.game, too_much)
+  for key in ["", "p"] {
+    sitting.play(key, 5)
+    expect sitting.screen().contains("Too much is finished to get out. Press R to roll back.")
+  }
+
+  sitting.play(if sitting.game.is_practice { each("r", "t") } else { each("r", "t", "n") })
+  expect not sitting.screen().contains("Too much")
+}
+
 test "skips go as far as step 6" {
   var sitting = sitting_with_best_run()
   sitting.get_stuck()

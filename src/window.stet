@@ -70,12 +70,17 @@ fn border(edit window: Frame, game: Game) {
 
   if game.mode is :playing { window.put(columns - 24, 0, " P: help ", ink(gray)) }
 
-  if game.scene.is_door_sealed() {
-    notice = " Too much is finished, and the door is sealed. Press R to roll back. "
+  if reason_to_roll_back(game) is some(reason) {
+    notice = " {reason} Press R to roll back. "
     window.put(2, rows - 1, notice, Style { ..ink(yellow), reverse: true })
   } else {
     window.put(2, rows - 1, " {game.stage().hint} ", ink(white))
   }
+}
+
+fn reason_to_roll_back(game: Game) -> Str? {
+  if game.scene.is_door_sealed() { return "Too much is finished, and the door is sealed." }
+  if game.is_at_dead_end() { "Too much is finished to get out." } else { none }
 }
 
 fn dialog_lines(game: Game, saving: Status) -> List<Text> {

@@ -171,6 +171,9 @@ fn lies_on(door: Door, track: Track, length: Int) -> Bool {
   track.y == door.y - 1 and max(track.x, door.x) < min(track.x + length, door.x + 6)
 }
 
+const sealed_notice = "Too much is finished, and the door is sealed. Press R to roll back."
+const lost_notice = "Too much is finished to get out. Press R to roll back."
+
 fn check_door(sight: Sight, game: Game, plans: [Plan]) {
   (scene, door) = (game.scene, game.stage().door)
   is_shut = plans.any(plan => lies_on(door, plan.track, plan.length(scene)))
@@ -185,8 +188,21 @@ fn check_door(sight: Sight, game: Game, plans: [Plan]) {
     lies_on(door, plan.track, plan.cells(scene, plan.tasks.sum(task => task.units)))
   })
 
-  notice = "Too much is finished, and the door is sealed. Press R to roll back."
-  expect sight.line(field_rows).contains(" {if is_sealed { notice } else { game.stage().hint }} ")
+  // That's all of credits, docs and samples.
+  is_lost = game.stage_index == 4
+    and plans.any(plan => plan.track.name == "Optional" and plan.done(scene) == 11)
+
+  message = if is_sealed {
+    sealed_notice
+  } else if is_lost {
+    lost_notice
+  } else {
+    game.stage().hint
+  }
+
+  expect sight.line(field_rows).contains("─ {message} ─")
+  expect sight.is_reversed(2, field_rows) == (is_sealed or is_lost)
+  expect (sight.color(2, field_rows) == :numbered(yellow)) == (is_sealed or is_lost)
 }
 
 fn check_folders(sight: Sight, scene: Scene) {
@@ -387,8 +403,6 @@ test "the door's sign and the notice follow the bars, and a sealed stage can be 
   expect watcher.game.stage_index == 5
 }
 
-const lost_notice = "Too much is finished to get out. Press R to roll back."
-
 fn Watcher.follow(edit self, route: Str) {
   var scene = copy @game.scene
   @play(pilot.follow(edit scene, pilot.parse(route)))
@@ -416,11 +430,26 @@ test "step 5 says to roll back once docs and samples are finished, until the doo
   watcher.follow("to 12, stop, land, to 8, stop, jump, wait 4, stomp")
   expect watcher.sees("17/27", lost_notice)
 
-  watcher.follow("to 16, jump, to 37, jump, to 54, jump, to 61, stomp")
-  expect watcher.sees("23/27", "the door is sealed.")
+  watcher.follow("to 16, jump, to 37, jump, to 75, stomp")
+  expect watcher.sees("23/27", sealed_notice)
 
   watcher.roll_back()
   expect watcher.sees("3/3", hint)
+}
+
+test "step 5 keeps its hint, and can be left, with every pad and one of docs and samples" {
+  set_time_limit(120s)
+  var watcher = Watcher.new(4)
+  watcher.follow("to 20, to 12, stop, wait 45, jump, wait 4, stomp, jump, wait 4, stomp")
+  watcher.follow("to 19, jump, to 47, jump, to 61, stomp")
+  watcher.follow(
+    each("to 60, jump, to 52, stomp", "to 57, stop, land, to 27, stop, jump, wait 4, stomp")
+  )
+  expect watcher.sees("22/27", stages.all[4].hint)
+
+  watcher.follow("to 40, stop, land, to 8, stop, jump, land, jump, land")
+  watcher.follow("to 19, jump, to 57, jump, land")
+  expect watcher.game.stage_index == 5
 }
 
 fn says_to_roll_back(game: Game) -> Bool {
