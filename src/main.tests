@@ -1,7 +1,9 @@
 // These tests run the real main on a fake terminal. Time is simulated, so waiting takes no time.
+import sim
 import sockets { FakeSignals }
 import system { FakeEnv, FakeLog, FakeStdin, FakeStdout }
 import unix { FakeProcess, FakeTerminal }
+import extra/tui
 import ./game { tick_time }
 import ./pilot
 
@@ -57,4 +59,55 @@ test "the whole game can be won from the keyboard, and the time is printed" {
   Stdin.after(end + each(1s, 80s), "q")
   expect main() == 0
   expect Stdout.out.contains("YOU GOT OUT") and Stdout.out.ends_with("Best time: 1:13.78\n")
+}
+
+const escape = "\x1b"
+const right_arrow = "\x1b[C"
+
+// Starts a run, and from just after its tenth tick, waits for each gap and types its keys. Returns
+// the window as it is when the game quits, about a second after that tick.
+fn window_after(typing: [(Duration, Str)]) -> Text {
+  sim.set_max_delay(0ms)  // The gaps are exact.
+  Stdout.out.clear()
+  Stdin.after(1s, "\r")
+  start = 1s + tick_time * 10 + 1ms
+  var time = start
+  for (gap, keys) in typing {
+    time += gap
+    Stdin.after(time, keys)
+  }
+
+  Stdin.after(start + tick_time * 15 - 10ms, "q")
+  expect main() == 0
+
+  output = Stdout.out.cut_bytes("\x1b[?1049l").0
+  var pane = tui.Pane.new(80, 24, 0)
+  _ = pane.push(output)
+  pane.frame(0).text()
+}
+
+fn is_at_start(window: Str) -> Bool { window.lines()[20].starts_with("│   ▮") }
+
+test "Esc and a quick N pause and skip" {
+  run_as_written()
+  window = window_after([(0ms, escape), (each(0ms, 15ms, 33ms, 45ms), each("n", "N"))])
+  expect window.contains("PAUSED") and window.contains("Step 2 of 6") and is_at_start(window)
+  expect window.contains("0:00.70")
+}
+
+test "Esc and a quick move pause, and the cursor stays still" {
+  run_as_written()
+  (gap, key) = (each(0ms, 15ms, 33ms, 45ms), each("d", "D", right_arrow))
+  paused = window_after([(0ms, escape), (gap, key)])
+  expect paused.contains("PAUSED") and paused.contains("Step 1 of 6")
+
+  resumed = window_after([(0ms, escape), (gap, key), (200ms, "\r")])
+  expect not resumed.contains("PAUSED") and is_at_start(resumed)
+}
+
+test "an arrow runs and doesn't pause, even if it comes in two parts" {
+  run_as_written()
+  (arrow, cut) = (each(right_arrow, "\x1bOC"), each(1, 2))
+  window = window_after([(0ms, arrow[..cut]), (each(0ms, 45ms), arrow[cut..])])
+  expect not window.contains("PAUSED") and window == window_after([(0ms, "d")])
 }
