@@ -111,3 +111,52 @@ test "an arrow runs and doesn't pause, even if it comes in two parts" {
   window = window_after([(0ms, arrow[..cut]), (each(0ms, 45ms), arrow[cut..])])
   expect not window.contains("PAUSED") and window == window_after([(0ms, "d")])
 }
+
+// Every key of the game but Q, which would leave no window to look at.
+const game_keys: List<Text> = "adwsrnptgADWSRNPTG123456 \r".char_list().map(key => "{key}")
+  + ["", "[A", "[B", "[C", "[D", "OA", "OB", "OC", "OD"].map(rest => "{escape}{rest}")
+
+// Types one group of keys, and after the gap another. Then does the same with P for each Esc.
+fn expect_escape_to_match_p(first: [Text], gap: Duration, second: [Text]) {
+  windows = [escape, "p"].map(pause => {
+    groups = [first, second].map(
+      keys => keys.map(key => if key == escape { "{pause}" } else { copy key }).join("")
+    )
+
+    // X does nothing, but saves a last Esc from waiting to see whether it begins an arrow.
+    window_after([(0ms, groups[0]), (gap, "{groups[1]}x")])
+  })
+
+  expect windows[0] == windows[1]
+}
+
+test "Esc does what P does, whichever key follows and however soon" {
+  set_time_limit(120s)
+  run_as_written()
+  expect_escape_to_match_p([escape], each(0ms, 45ms, 55ms), [each(game_keys)])
+}
+
+type Burst = List<u8> where it.size <= 6
+type GapMs = Int where 0 <= it < 50
+
+test "Esc does what P does among any keys" (before: Burst, gap: GapMs, after: Burst) {
+  set_time_limit(120s)
+  run_as_written()
+  expect_escape_to_match_p(keys_of(before) + [escape], Duration.from_ms(gap), keys_of(after))
+}
+
+fn keys_of(burst: Burst) -> List<Text> {
+  burst.map(choice => copy game_keys[choice % game_keys.size])
+}
+
+test "Esc, a capital P and a digit are keys, though a terminal's reply would begin that way" {
+  run_as_written()
+  expect_escape_to_match_p([escape, "P", "1"], 0ms, [each("d", "p")])
+}
+
+test "Alt with any letter pauses, and then the letter acts" {
+  set_time_limit(120s)
+  run_as_written()
+  letter = Char(u8(each(Int('a'), Int('A')) + each(0..26)))
+  expect window_after([(0ms, "{escape}{letter}")]) == window_after([(0ms, "p{letter}")])
+}
