@@ -22,6 +22,7 @@ None.
     not it's a link.
 13. **Step 5 tells me to roll back just when I can't finish it otherwise.** A stomp that's still
     dropping counts from the tick in which it finishes its task.
+14. **Esc does what P does,** however soon the next of the game's keys follows.
 
 ## Other rules
 - The screens are a fixed series with an exit, and the installer carries on after the cursor leaves.
@@ -38,6 +39,9 @@ None.
 - Only a task can be stomped, and never a parent.
 - A jump rises four rows. It still counts if its key comes just before a landing or after a ledge.
 - Falling off the screen returns the cursor to the start, and keeps the work as it is.
+- An arrow is sent as Esc, then `[` or `O`, and a letter. So an Esc with nothing after it waits 50 ms
+  before it acts, and an arrow whose first byte comes more than 50 ms early is taken for Esc. Esc
+  and a quick `[` are taken for the start of an arrow, as are Esc, `O` and a quick third key.
 - R works in a pause, and the game stays paused. The keys that move do nothing there.
 - N skips a step only in a pause during a run, and never step 6. The game stays paused, and a sealed
   door doesn't stop it. Like R and T, it also works while a small terminal hides the pause.

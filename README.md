@@ -33,6 +33,10 @@ It needs a UTF-8 terminal of at least 80 by 24.
 | T | From a pause or an ending, returns to the title |
 | Q | Quits, and prints your best run if you have one |
 
+Esc and the key after it both act, in order, however close they come. A terminal sends Alt with a
+letter just as it sends Esc and that letter, so the game treats them alike: during a run, Alt-N
+pauses and skips. An arrow is one key, and doesn't pause.
+
 In a bar, `█` is floor, `▓` is floor that a folder is about to take, `░` is empty, and `▒` is empty
 but would fill if you stomped now. A parent has the same color as its own tasks.
 
@@ -133,6 +137,7 @@ The proofs are about calls that return, so they don't rule out a panic.
   file is refused and left alone, and what's said when a save fails.
 - Running, the shape of a jump, the return to the start after a fall, which key moves, pauses or
   quits, and which step each number starts.
+- That Esc does what P does, however soon the next key follows.
 
 That a bar never has more work finished than known is checked at run time, and so is that a layout
 starts the cursor above the last row, and that a best run has six times in order.

@@ -22,17 +22,33 @@ data App { game: Game, shows_ghost: Bool = true, keeper: Keeper }
 // How long the program has to finish after a signal such as SIGTERM.
 const time_to_stop = 5s
 
+// Esc, a capital P and a digit would be read as a terminal's reply, which swallows the keys that
+// follow. The game asks for no reply, and P and p do the same.
+type LowercaseP {}
+
+LowercaseP is ScreenIo {
+  forward size, palette, is_full_screen, hold, release, draw, write, wait_for_resize, suspend
+
+  fn read(self, max_bytes: Size) -> ScreenIo.read {
+    input = ScreenIo.read(max_bytes)
+    if input is :bytes(typed) { :bytes(typed.replace("P", "p")) } else { input }
+  }
+}
+
 // Takes over the terminal, runs the view until it ends, and then puts the terminal back.
 fn run_on_screen(edit app: App) -> ui.Ending {
-  (ending, received) = terminal.full_screen(time_to_stop, screen => with ScreenIo = screen.io() {
-    ui.run(
-      edit app,
-      ui.Options { uses_mouse: false },
-      (edit draft, edit provider) => with ui.View = edit provider {
-        view.show(edit draft.game, edit draft.shows_ghost, edit draft.keeper)
-      },
-    )
-  })
+  (ending, received) = terminal.full_screen(
+    time_to_stop,
+    screen => with ScreenIo = screen.io(), ScreenIo = LowercaseP {} {
+      ui.run(
+        edit app,
+        ui.Options { uses_mouse: false, uses_alt: false },
+        (edit draft, edit provider) => with ui.View = edit provider {
+          view.show(edit draft.game, edit draft.shows_ghost, edit draft.keeper)
+        },
+      )
+    },
+  )
 
   // If a signal stopped the program, it exits by that signal once main has returned.
   if received is some(signal) { Signals.exit_with_signal(signal) }

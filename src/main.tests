@@ -68,6 +68,9 @@ const right_arrow = "\x1b[C"
 // the window as it is when the game quits, about a second after that tick.
 fn window_after(typing: [(Duration, Str)]) -> Text {
   sim.set_max_delay(0ms)  // The gaps are exact.
+
+  // An earlier game in this test may have quit with keys still to come.
+  Stdin.scheduled.clear()
   Stdout.out.clear()
   Stdin.after(1s, "\r")
   start = 1s + tick_time * 10 + 1ms

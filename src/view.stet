@@ -8,7 +8,13 @@ import ./window
 // This runs again after every key or timer, so it changes the state only inside a handler.
 pub fn show(edit game: Game, edit shows_ghost: Bool, edit keeper: Keeper) {
   ui.intercept_keys(event => {
-    :key(key, :plain) = event else return false
+    key = match event {
+      :key(plain, :plain) => plain
+      // Esc and O could have begun an arrow, so they come as one event. O itself does nothing.
+      :key(:char('O'), :alt) => Key.escape
+      else => return false
+    }
+
     if key is :char('g' | 'G') { shows_ghost = not shows_ghost } else { handle_key(edit game, key) }
     true
   })
