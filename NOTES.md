@@ -47,8 +47,9 @@ None.
   door doesn't stop it. Like R and T, it also works while a small terminal hides the pause.
 - A skipped step sets no record, and a run with a skip is never the best run (rules 7 and 8). The
   steps that it does finish set their records as usual.
-- The clock starts at Enter, or at a step's number, and counts ticks. So a terminal that lags, or a
-  slow save, slows the clock with the game. A terminal that's too small pauses the game.
+- The clock starts at Enter, or at a step's number, and counts ticks. So a slow save costs no time.
+- If the terminal lags or stalls, the game plays on, and that time counts. A stall may hold up the
+  game and its clock for half a second at most. A terminal that's too small pauses the game.
 - A step's time runs from its start to its door, with falls and a run's roll backs, and without
   pauses. Only a strictly lower time replaces a record, so in a tie the older ghost stays.
 - A split is the clock at a door minus the best run's at that door, by the best run as it stood when

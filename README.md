@@ -17,7 +17,9 @@ There are six screens, and your score is the time that you take to reach the exi
     stet build
     tmp/main
 
-It needs a UTF-8 terminal of at least 80 by 24.
+It needs a UTF-8 terminal of at least 80 by 24, and pauses if yours gets smaller than that. A
+terminal that lags or stalls doesn't pause the game. It plays on and that time counts, so a stall
+can hide a folder's warning.
 
 | Key | What it does |
 |-|-|
@@ -128,6 +130,8 @@ The proofs are about calls that return, so they don't rule out a panic.
   test searches every position that the step can get into.
 - That a tick takes 70 ms and a warning 18 ticks, how a time is written, and which time
   is printed at the end.
+- That a stalled terminal's time counts, that a slow save's doesn't, and that a terminal that's too
+  small pauses the game.
 - The title's records and their sum, the splits, the endings and their marks, and that they fit.
 - That the pause offers N just when it would work, and what the ending says of a skip.
 - Where the ghost is drawn, that it changes no other cell, and that G hides it.

@@ -17,7 +17,7 @@ pub type Game {
   pub readonly is_practice: Bool = false,
   pub readonly stage_index: Size = 0,
   pub readonly scene: Scene,
-  // The clock counts ticks, so a slow terminal doesn't cost the player any time.
+  // The clock counts ticks, which wait for a save, but go on while the terminal is stalled.
   pub readonly ticks: Size = 0,
   // What the clock said at each door of this run so far. A skip stands in for its step's door.
   pub readonly doors: List<Size> = [],

@@ -219,6 +219,21 @@ test "a kill in a save leaves the old record or the new, and SIGTERM lets it fin
   })
 }
 
+test "a slow save costs no time" with scenarios {
+  run_as_written()
+  scenarios.run(main.main, autostart: false, () => {
+    game = launch()
+    set_disk_fault(:slow(500ms))
+    play(game, "\r", pilot.quick_welcome() + idle(14))
+    expect shows(game, "Step 1 of 6")
+
+    // The pause is read once the save is over, when one more tick is due.
+    game.type_text("p")
+    expect becomes_true(60s, () => shows(game, "PAUSED"))
+    expect shows(game, "Step 2 of 6") and shows(game, "0:05.60")
+  })
+}
+
 const usual_file = "/home/me/.local/share/almost-finished/records"
 const xdg_file = "/xdg/almost-finished/records"
 const windows_file = "/win/almost-finished/records"

@@ -95,6 +95,39 @@ fn Game.practice_step_1(edit self) {
   panic("it never reached the door")
 }
 
+fn Game.wait_for_clock(edit self) -> Int {
+  loop {
+    if @ticks() is some(ticks) { return ticks }
+    @read_more("the clock")
+  }
+}
+
+// Stops the terminal's output, as Ctrl-S and Ctrl-Q would if the game hadn't turned them off.
+fn Game.stall(self, time: Duration) {
+  terminal = Exec.stream(@child, :input) else panic("it has no terminal")
+  :ok(found) = Exec.modes(terminal) else panic("its terminal has no modes")
+  var modes = copy found
+  modes.set([:ixon], true)
+  if Exec.set_modes(terminal, modes) is not :done { panic("its terminal can't be stopped") }
+  @send("\x13")
+  _ = tasks.sleep(time)
+  @send("\x11")
+}
+
+// Three seconds are 42 ticks. A stall may hold the game up for 7, and a busy machine for more.
+fn Game.check_that_a_stall_counts(edit self) {
+  @send("\r")
+  @wait_for_tick(7)
+  before = @wait_for_clock()
+  @stall(3s)
+
+  // If the stall had paused the game, this would resume it.
+  @send("p")
+  @wait_for("PAUSED")
+  ticks = @wait_for_clock() - before
+  if ticks < 30 { panic("a stall of 3 seconds took only {ticks} ticks") }
+}
+
 fn main() {
   var first = Game.start()
   first.practice_step_1()
@@ -109,6 +142,9 @@ fn main() {
   second.wait_for("N: Skip this step")
   second.send("n")
   second.wait_for("Step 2 of 6")
+  second.send("t")
+  second.wait_for("I accept")
+  second.check_that_a_stall_counts()
   second.send("q")
 
   // Read to the end, since it can't end while the terminal's buffer is full.
