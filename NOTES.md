@@ -39,7 +39,7 @@ None.
 - Only a task can be stomped, and never a parent.
 - A jump rises four rows. It still counts if its key comes just before a landing or after a ledge.
 - Falling off the screen returns the cursor to the start, and keeps the work as it is.
-- An arrow is sent as Esc, then `[` or `O`, and a letter. So an Esc with nothing after it waits 50 ms
+- An arrow is sent as Esc, then `[` or `O`, and a letter. So an Esc that comes alone waits 50 ms
   before it acts, and an arrow whose first byte comes more than 50 ms early is taken for Esc. Esc
   and a quick `[` are taken for the start of an arrow, as are Esc, `O` and a quick third key.
 - R works in a pause, and the game stays paused. The keys that move do nothing there.
