@@ -26,6 +26,9 @@ fn shows(game: HostProcess, words: Str) -> Bool {
   screen(game).words().list().join(" ").contains(words)
 }
 
+// At the title, any warning takes the story's place.
+fn has_no_warning(game: HostProcess) -> Bool { shows(game, "You are a cursor") }
+
 fn launch(arguments: Str = "--records saves/records") -> HostProcess {
   game = start_command(arguments, has_terminal: true)
   expect becomes_true(1s, () => shows(game, "I accept"))
@@ -321,8 +324,10 @@ fn link_up(folder: Str, linking: Linking) -> Text {
   target
 }
 
+fn all_files() -> Map<Text, List<u8>> { main_host().edit_disk((edit disk) => copy disk.files) }
+
 fn files_other_than(path: Str) -> Map<Text, List<u8>> {
-  var files = main_host().edit_disk((edit disk) => copy disk.files)
+  var files = all_files()
   _ = files.swap_remove(path)
   files
 }
@@ -401,4 +406,42 @@ test "on Linux, a file under LOCALAPPDATA is left alone unless --records names i
       expect shows(launch("--records {windows_file}"), "Welcome 0:21.00")
     },
   )
+}
+
+test "with no home, a record isn't saved, and quitting says to name a file" with scenarios {
+  run_as_written()
+  scenarios.run(main.main, autostart: false, () => {
+    files = all_files()
+    game = launch("")
+    expect has_no_warning(game)
+    play(game, "1", pilot.quick_welcome())
+    expect becomes_true(1s, () => shows(game, "Your new record wasn't saved."))
+    expect quit(game).trim_end()
+      == "almost-finished: the records weren't saved: HOME isn't set, so name a file with --records"
+    expect all_files() == files
+  })
+}
+
+test "a folder in the file's place is announced" with scenarios {
+  run_as_written()
+  scenarios.run(main.main, autostart: false, () => {
+    write_file("saves/notes", "hello")
+    game = launch("--records saves")
+    expect shows(game, "records can't be read")
+    expect quit(game).contains("it's damaged, or isn't a file of records")
+  })
+}
+
+test "a link into a missing folder fails the save, and is left as it is" with scenarios {
+  run_as_written()
+  scenarios.run(main.main, autostart: false, () => {
+    make_link("/saves/link", "gone/records")
+    game = launch("--records /saves/link")
+    expect has_no_warning(game)
+    play(game, "1", pilot.quick_welcome())
+    expect becomes_true(1s, () => shows(game, "Your new record wasn't saved."))
+    expect quit(game).contains("the records weren't saved")
+    expect is_link("/saves/link", "gone/records")
+    expect main_host().edit_disk((edit disk) => not disk.is_folder("/saves/gone"))
+  })
 }

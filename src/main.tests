@@ -6,6 +6,7 @@ import unix { FakeProcess, FakeTerminal }
 import extra/tui
 import ./game { tick_time }
 import ./pilot
+import ./player { Move }
 
 with Env = FakeEnv.new(),
   Log = FakeLog.new(),
@@ -42,45 +43,60 @@ test "it says so if there's no terminal" {
   expect main() == 1 and Log.lines.any(line => line.contains("can't use the terminal"))
 }
 
-test "the whole game can be won from the keyboard, and the time is printed" {
-  set_time_limit(120s)
-  run_as_written()  // A key that came late would miss its jump.
+// Starts a run after a second, types each key just before its tick, and returns a time when that's
+// all over.
+fn type_run(keys: [Move?]) -> Duration {
   Stdin.after(1s, "\r")
-  keys = pilot.game_keys()
   for tick, key in keys {
     if key is some(move) {
       Stdin.after(1s + tick_time * tick + tick_time / 2, pilot.letter_for(move))
     }
   }
 
+  5s + tick_time * keys.size
+}
+
+test "the whole game can be won from the keyboard, and the time is printed" {
+  set_time_limit(120s)
+  run_as_written()  // A key that came late would miss its jump.
+  end = type_run(pilot.game_keys())
+
   // A second run that's given up, whether it's been shorter or longer, isn't the best.
-  end = 5s + tick_time * keys.size
   Stdin.after(end, "\r")
   Stdin.after(end + each(1s, 80s), "q")
   expect main() == 0
   expect Stdout.out.contains("YOU GOT OUT") and Stdout.out.ends_with("Best time: 1:13.78\n")
 }
 
+test "Ctrl-C puts the terminal back, and prints the best run" {
+  set_time_limit(120s)
+  run_as_written()
+  end = type_run(List.filled_by(6, step => pilot.keys_taking(step, 300)).join([]))
+  Stdin.after(end, "\x03")
+  expect main() == 130 and Terminal.mode is :normal
+  expect Stdout.out.cut_bytes("\x1b[?1049l").1 == "Best time: 2:06.00\n".bytes
+}
+
 const escape = "\x1b"
 const right_arrow = "\x1b[C"
 
-// Starts a run, and from just after its tenth tick, waits for each gap and types its keys. Returns
-// the window as it is when the game quits, about a second after that tick.
-fn window_after(typing: [(Duration, Str)]) -> Text {
+// Starts a run, and from just after `first_tick`, waits for each gap and types its keys. Returns
+// the window as it is when the game quits, after `last_tick`.
+fn window_after(typing: [(Duration, Str)], first_tick: Int = 10, last_tick: Int = 24) -> Text {
   sim.set_max_delay(0ms)  // The gaps are exact.
 
   // An earlier game in this test may have quit with keys still to come.
   Stdin.scheduled.clear()
   Stdout.out.clear()
   Stdin.after(1s, "\r")
-  start = 1s + tick_time * 10 + 1ms
+  start = 1s + tick_time * first_tick + 1ms
   var time = start
   for (gap, keys) in typing {
     time += gap
     Stdin.after(time, keys)
   }
 
-  Stdin.after(start + tick_time * 15 - 10ms, "q")
+  Stdin.after(1s + tick_time * (last_tick + 1) - 9ms, "q")
   expect main() == 0
 
   output = Stdout.out.cut_bytes("\x1b[?1049l").0
@@ -113,6 +129,17 @@ test "an arrow runs and doesn't pause, even if it comes in two parts" {
   (arrow, cut) = (each(right_arrow, "\x1bOC"), each(1, 2))
   window = window_after([(0ms, arrow[..cut]), (each(0ms, 45ms), arrow[cut..])])
   expect not window.contains("PAUSED") and window == window_after([(0ms, "d")])
+}
+
+test "F1 to F4 do nothing, though they're sent as Esc, O and one of P, Q, R and S" {
+  run_as_written()
+  window = window_after(
+    [(0ms, "d"), (100ms, "\x1bOP"), (100ms, "\x1bOQ"), (100ms, "\x1bOR"), (100ms, "\x1bOS")],
+    first_tick: 0,
+    last_tick: 10,
+  )
+  expect window.contains("0:00.70") and not window.contains("PAUSED")
+  expect window.lines()[20].starts_with("│{" ".repeat(13)}▮")
 }
 
 // Every key of the game but Q, which would leave no window to look at.

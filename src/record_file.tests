@@ -1,3 +1,4 @@
+import codec
 import sim
 import system { FakeDisk }
 import tasks
@@ -29,6 +30,17 @@ test "a save keeps the file's better times, and its ghost in a tie" {
   expect load("records") == saved
   expect saved.steps.filter_map(step => step.map(trail => (trail.size, trail[0].x)))
     == [(79, 1), (50, 1), (49, 2), (300, 2)]
+}
+
+// Players have files in this format, so these bytes must never be brought up to date.
+test "a file that an earlier version saved still loads, with its ghosts" {
+  var records = records_of([(0, 3), (5, 2)], x: 7)
+  records.offer_run(Run { doors: [100, 200, 300, 400, 500, 800] })
+  hex = "3ce764cd820764019d81616de9066400c8002c019001f4012003"
+    + "66a3028badf8b2071307130713e0e0e0e0a2028badf8b207130713"
+  rest = codec.from_hex(hex) else panic("that isn't hex")
+  Fs.files["records"] = concat(["Almost Finished Installing: records\n", rest])
+  expect load("records") == records
 }
 
 fn expect_refused(contents: [u8]) {

@@ -136,6 +136,20 @@ test "a terminal that's too small pauses the game" {
   expect sitting.screen().contains("PAUSED") and sitting.screen().contains("0:00.14")
 }
 
+test "N and T work in a pause that a small terminal hides" {
+  var sitting = Sitting.new()
+  sitting.play("\r", 10)
+  sitting.session.resize((79, 24))
+  sitting.play("", 5)
+
+  (key, dialog, number, clock) =
+    each(("n", "PAUSED", 2, "0:00.70"), ("t", "I accept", 1, "0:00.00"))
+  sitting.play(key)
+  sitting.session.resize((80, 24))
+  expect sitting.screen().contains(dialog)
+  expect sitting.top_border().contains("Step {number} of 6") and sitting.clock() == clock
+}
+
 test "a screen of any size can be drawn" (columns: u8, rows: u8) {
   var sitting = Sitting.new()
   sitting.session.resize((Int(columns), Int(rows)))
@@ -401,6 +415,15 @@ test "there's no ghost without a record, and G hides one until it's pressed agai
   expect sitting.place_of('▯') is none
   sitting.play("g")
   expect sitting.place_of('▯') == (13, 19)
+}
+
+test "G works at the title and in a pause" {
+  var sitting = sitting_with_ghost()
+  sitting.play("g1", 10)
+  expect sitting.place_of('▯') is none
+
+  sitting.play("pgp", 1)
+  expect sitting.place_of('▮') == (3, 19) and sitting.place_of('▯') == (14, 19)
 }
 
 test "the title and the pause both give the new keys" {
