@@ -141,7 +141,7 @@ pub fn Game.ghost(self) -> Spot? {
   if 0 < @trail.size < best.size { best[@trail.size - 1] } else { none }
 }
 
-pub fn Game.is_open(self, step: Size) -> Bool {
+pub fn Game.can_practice(self, step: Size) -> Bool {
   step == 0 or @records.steps[step - 1] is not none or @records.steps[step] is not none
 }
 
@@ -171,7 +171,7 @@ pub fn Game.practice(edit self, step: Size) {
     self == old self
   }
 
-  if @mode is :title and @is_open(step) {
+  if @mode is :title and @can_practice(step) {
     self = fresh(@records, :playing, step, is_practice: true)
   }
 }

@@ -1,4 +1,5 @@
-// The ticket's cases of saving, in which each game is the real main on a simulated machine.
+// Where the records are kept, and how they're saved. Each game is the real main on a simulated
+// machine.
 import file_details
 import io
 import system { FakeEnv }

@@ -5,7 +5,7 @@ import ./scene { Scene }
 import ./stages
 import ./walkthrough
 
-pub type Step =
+pub type Action =
   // Runs until the cursor is in this column, and keeps running.
   | run_to(Int)
   | jump
@@ -15,18 +15,18 @@ pub type Step =
   | land
   | wait(ticks: Int)
 
-// Reads steps such as "to 8, jump, wait 4, stomp", on any number of lines.
-pub fn parse(route: Str) -> List<Step> {
-  route.replace("\n", ",").split(',').map(step => {
-    (word, rest) = step.trim().cut(' ')
+// Reads actions such as "to 8, jump, wait 4, stomp", on any number of lines.
+pub fn parse(route: Str) -> List<Action> {
+  route.replace("\n", ",").split(',').map(action => {
+    (word, rest) = action.trim().cut(' ')
     match (word, rest?.to_int()) {
-      ("to", some(x)) => Step.run_to(x)
-      ("wait", some(ticks)) => Step.wait(ticks)
-      ("jump", none) => Step.jump
-      ("stop", none) => Step.stop
-      ("stomp", none) => Step.stomp
-      ("land", none) => Step.land
-      else => panic("{step} isn't a step")
+      ("to", some(x)) => Action.run_to(x)
+      ("wait", some(ticks)) => Action.wait(ticks)
+      ("jump", none) => Action.jump
+      ("stop", none) => Action.stop
+      ("stomp", none) => Action.stomp
+      ("land", none) => Action.land
+      else => panic("{action} isn't an action")
     }
   })
 }
@@ -35,13 +35,16 @@ pub fn parse(route: Str) -> List<Step> {
 const patience = 150
 
 // Returns the key, if any, that was pressed before each tick. It stops at the door.
-pub fn follow(edit scene: Scene, route: [Step]) -> List<Move?> {
+pub fn follow(edit scene: Scene, route: [Action]) -> List<Move?> {
   var keys = List<Move?>()
-  for step in route {
+  for action in route {
     var ticks = 0
-    while not scene.is_through_door() and not is_over(step, scene, ticks) {
-      if ticks == patience { panic("{step} ended at {scene.player.x}, {scene.player.y}") }
-      key = key_for(step, scene, ticks)
+    while not scene.is_through_door() and not is_over(action, scene, ticks) {
+      if ticks == patience {
+        panic("{action} ended at {scene.player.x}, {scene.player.y}")
+      }
+
+      key = key_for(action, scene, ticks)
       if key is some(move) { scene.press(move) }
       keys.push(key)
       scene.tick()
@@ -52,8 +55,8 @@ pub fn follow(edit scene: Scene, route: [Step]) -> List<Move?> {
   keys
 }
 
-fn is_over(step: Step, scene: Scene, ticks: Int) -> Bool {
-  match step {
+fn is_over(action: Action, scene: Scene, ticks: Int) -> Bool {
+  match action {
     :run_to(x) => scene.player.x == x
     :jump | :stop => ticks == 1
     :stomp | :land => ticks > 0 and scene.player.motion is :standing
@@ -61,9 +64,9 @@ fn is_over(step: Step, scene: Scene, ticks: Int) -> Bool {
   }
 }
 
-fn key_for(step: Step, scene: Scene, ticks: Int) -> Move? {
+fn key_for(action: Action, scene: Scene, ticks: Int) -> Move? {
   player = scene.player
-  match step {
+  match action {
     :run_to(x) if x < player.x and player.heading is not :left => Move.left
     :run_to(x) if x > player.x and player.heading is not :right => Move.right
     :stop if player.heading is :left => Move.right
@@ -104,7 +107,7 @@ pub fn replay(edit game: Game, keys: [Move?]) {
   }
 }
 
-// The ticket's way through step 1, which takes 79 ticks. Each key comes just before its tick.
+// A quick way through step 1, which takes 79 ticks. Each key comes just before its tick.
 pub fn quick_welcome() -> List<Move?> {
   var keys = List.filled<Move?>(79, none)
   for tick in [1, 28, 50] { keys[tick - 1] = Move.right }

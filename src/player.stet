@@ -15,7 +15,7 @@ pub fn has_floor(floors: [Floor], x: Int, y: Int) -> Bool {
 
 pub type Move = left | right | jump | stomp
 
-pub table Heading | step: Int {
+pub table Heading | columns_per_tick: Int {
   left            | -1
   still           | 0
   right           | 1
@@ -59,7 +59,7 @@ pub spec fn gives_way(before: Player, after: Player) -> Bool {
 }
 
 // Whether the cursor has moved by at most one column and one row.
-pub spec fn is_one_step(before: Player, after: Player) -> Bool {
+pub spec fn moves_a_cell_at_most(before: Player, after: Player) -> Bool {
   -1 <= after.x - before.x <= 1 and -1 <= after.y - before.y <= 1
 }
 
@@ -99,7 +99,7 @@ pub fn Player.tick(edit self, floors: [Floor]) {
   claim has_floor(floors, @x, old @y + 1) or @motion is :standing or gives_way(old self, self)
 
   // It never skips a cell.
-  claim is_one_step(old self, self)
+  claim moves_a_cell_at_most(old self, self)
 
   // A stomp goes straight down.
   claim if old @motion is :stomping { @x == old @x and @y >= old @y }
@@ -120,7 +120,7 @@ pub fn Player.tick(edit self, floors: [Floor]) {
 // A stomp goes straight down, so an arrow that's pressed during one waits for the landing.
 fn Player.run(edit self) {
   if @motion is :stomping { return }
-  x = @x + @heading.step
+  x = @x + @heading.columns_per_tick
   if 0 <= x < field_columns { @x = x } else { @heading = :still }
 }
 

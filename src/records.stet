@@ -31,7 +31,7 @@ pub spec fn loses_nothing(before: Records, after: Records) -> Bool {
     }
 }
 
-// These two give the ticket's rule for which record stands, without calling the code.
+// These two give the rule for which record stands, without calling the code.
 pub spec fn is_better_run(held: Run?, offered: Run?, kept: Run?) -> Bool {
   if offered is some(new) and (held is not some(best) or new.doors[5] < best.doors[5]) {
     kept == offered

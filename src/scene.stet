@@ -2,7 +2,9 @@
 part scene_terms, proofs/scene
 
 import ./folder { Folder, is_one_tick_on, warning_ticks }
-import ./player { Floor, Move, Player, field_rows, gives_way, has_floor, is_one_step, ticks_aloft }
+import ./player {
+  Floor, Move, Player, field_rows, gives_way, has_floor, moves_a_cell_at_most, ticks_aloft,
+}
 import ./stage { Bar, Door, Icon, Stage, Track, door_width }
 import ./work { Node, Work, is_part_of, only_finishes, units_for }
 
@@ -218,7 +220,7 @@ pub fn Scene.tick(edit self) {
   }
 
   // There's no short cut to a door, or past a folder.
-  claim steps_or_starts_over(old @player, self)
+  claim stays_near_or_starts_over(old @player, self)
 
   // With no filled cell below it, the cursor is on its way down, or is leaving the last row.
   claim (old @player).y == field_rows - 1
@@ -277,7 +279,7 @@ fn Scene.move_player(edit self) {
     }
   }
 
-  claim stands_only_on_floor(self) and steps_or_starts_over(old @player, self)
+  claim stands_only_on_floor(self) and stays_near_or_starts_over(old @player, self)
   claim if @player.y > (old @player).y {
     @player.y == (old @player).y + 1 and not is_filled(old self, @player.x, @player.y)
   }

@@ -24,8 +24,8 @@ pub spec fn stands_only_on_floor(scene: Scene) -> Bool {
 }
 
 // Whether the cursor has moved by a cell at most, or has gone from the last row to the start.
-spec fn steps_or_starts_over(before: Player, after: Scene) -> Bool {
-  is_one_step(before, after.player)
+spec fn stays_near_or_starts_over(before: Player, after: Scene) -> Bool {
+  moves_a_cell_at_most(before, after.player)
     or (before.y == field_rows - 1 and (after.player.x, after.player.y) == after.start)
 }
 

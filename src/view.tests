@@ -426,7 +426,7 @@ test "G works at the title and in a pause" {
   expect sitting.place_of('▮') == (3, 19) and sitting.place_of('▯') == (14, 19)
 }
 
-test "the title and the pause both give the new keys" {
+test "the title and the pause both tell of G, T and the numbers" {
   var sitting = sitting_in(each(Mode.title, Mode.paused))
   expect sitting.screen().contains("G hide or show the ghost    T title, from a pause")
   expect sitting.screen().contains("1-6")

@@ -148,7 +148,7 @@ fn record_lines(game: Game) -> List<Text> {
 
 fn step_status(game: Game, step: Size) -> Text {
   if game.records.step_ticks(step) is some(best) { return format_time(best) }
-  if game.is_open(step) { "open" } else { "locked" }
+  if game.can_practice(step) { "open" } else { "locked" }
 }
 
 fn practice_ending(game: Game) -> List<Text> {

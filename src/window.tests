@@ -171,9 +171,6 @@ fn lies_on(door: Door, track: Track, length: Int) -> Bool {
   track.y == door.y - 1 and max(track.x, door.x) < min(track.x + length, door.x + 6)
 }
 
-const sealed_notice = "Too much is finished, and the door is sealed. Press R to roll back."
-const lost_notice = "Too much is finished to get out. Press R to roll back."
-
 fn check_door(sight: Sight, game: Game, plans: [Plan]) {
   (scene, door) = (game.scene, game.stage().door)
   is_shut = plans.any(plan => lies_on(door, plan.track, plan.length(scene)))
@@ -183,7 +180,13 @@ fn check_door(sight: Sight, game: Game, plans: [Plan]) {
 
   // The cursor is only ever seen in a door that's shut.
   expect is_shut or not (0 <= scene.player.x - door.x < 6 and 0 <= scene.player.y - door.y < 2)
+}
 
+const sealed_notice = "Too much is finished, and the door is sealed. Press R to roll back."
+const lost_notice = "Too much is finished to get out. Press R to roll back."
+
+fn check_bottom_border(sight: Sight, game: Game, plans: [Plan]) {
+  (scene, door) = (game.scene, game.stage().door)
   is_sealed = plans.any(plan => {
     lies_on(door, plan.track, plan.cells(scene, plan.tasks.sum(task => task.units)))
   })
@@ -225,7 +228,7 @@ fn check_start(scene: Scene, layout: Stage) {
   }
 }
 
-fn check_border(sight: Sight, game: Game, ticks: Int) {
+fn check_top_border(sight: Sight, game: Game, ticks: Int) {
   hundredths = ticks * 7
   clock =
     "{hundredths / 6000}:{(hundredths / 100 % 60).zero_pad(2)}.{(hundredths % 100).zero_pad(2)}"
@@ -270,7 +273,7 @@ fn Watcher.look(edit self) -> Sight {
 
 fn Watcher.check(edit self) {
   sight = @look()
-  check_border(sight, @game, @ticks)
+  check_top_border(sight, @game, @ticks)
   if @game.mode is :escaped { return }
 
   (scene, plans) = (@game.scene, plans_of(@game.stage().root))
@@ -279,6 +282,7 @@ fn Watcher.check(edit self) {
   check_colors(sight, scene, plans)
   check_preview(sight, @game, plans)
   check_door(sight, @game, plans)
+  check_bottom_border(sight, @game, plans)
   check_folders(sight, scene)
   if @history.is_empty() { check_start(scene, @game.stage()) }
 
