@@ -1,10 +1,10 @@
 // Paints a scene on a frame that's the size of the field.
 import extra/tui { Color, Frame, Style }
 import ./folder { Folder }
+import ./layout { Door }
 import ./player { Player }
 import ./records { Spot }
 import ./scene { Scene }
-import ./stage { Door }
 
 pub const backdrop = Color.numbered(17)
 

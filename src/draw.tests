@@ -1,7 +1,7 @@
+import ./layout { Bar, Icon, Layout, hidden, parent, task }
 import ./pilot { follow, parse }
 import ./player { Move, field_columns, field_rows }
-import ./stage { Bar, Icon, Stage, hidden, parent, task }
-import ./stages
+import ./steps
 import ./walkthrough
 
 fn picture(scene: Scene) -> Text {
@@ -11,7 +11,7 @@ fn picture(scene: Scene) -> Text {
 }
 
 test "a bar shows its filled cells, its counts, and what a stomp would add" {
-  var scene = Scene.new(stages.all[0])
+  var scene = Scene.new(steps.all[0])
   expect picture(scene).contains(" ██████████░░░░░░░░░░")
   expect picture(scene).contains("▼ readme.txt 3/6")
   expect picture(scene).contains("Installing 11/24 45%")
@@ -26,7 +26,7 @@ test "a bar shows its filled cells, its counts, and what a stomp would add" {
 }
 
 test "the cells that a folder will take are marked, and the door says that it's shut" {
-  var scene = Scene.new(stages.all[4])
+  var scene = Scene.new(steps.all[4])
   _ = follow(edit scene, parse("to 20, stop"))
   expect picture(scene).contains(" {"█".repeat(5)}{"▓".repeat(35)}")
   expect picture(scene).contains("▮-]") and picture(scene).contains("SHUT")
@@ -69,8 +69,8 @@ fn read_bar(cells: [List<Cell>], x: Int, y: Int, width: Int) -> Reading {
 }
 
 // Plays these keys, and checks the spec's rules against the screen after every tick.
-fn watch(stage_index: Size, keys: [Move?]) {
-  var scene = Scene.new(stages.all[stage_index]), history = List<List<Reading>>()
+fn watch(step: Size, keys: [Move?]) {
+  var scene = Scene.new(steps.all[step]), history = List<List<Reading>>()
   for key in keys {
     if key is some(move) { scene.press(move) }
     scene.tick()
@@ -104,12 +104,12 @@ fn watch(stage_index: Size, keys: [Move?]) {
 
 test "the screen keeps the rules through each walkthrough" {
   set_time_limit(120s)
-  index = each(0..stages.all.size)
-  watch(index, pilot.stage_keys(index) + List.filled<Move?>(40, none))
+  step = each(0..steps.all.size)
+  watch(step, pilot.step_keys(step) + List.filled<Move?>(40, none))
 }
 
 test "the screen keeps the rules when several folders open together" {
-  var scene = Scene.new(stages.all[3])
+  var scene = Scene.new(steps.all[3])
   watch(3, follow(edit scene, parse(walkthrough.accepting_every_offer)))
 }
 
@@ -117,21 +117,21 @@ data Burst { key: Move, ticks: Pause }
 type Pause = Int where 0 <= it <= 12
 type Bursts = List<Burst> where it.size <= 12
 
-test "the screen keeps the rules when a player strays" (stage: u8, progress: u8, bursts: Bursts) {
+test "the screen keeps the rules when a player strays" (choice: u8, progress: u8, bursts: Bursts) {
   set_time_limit(120s)
-  index = Int(stage) % stages.all.size
-  var keys = pilot.stage_keys(index)
+  step = Int(choice) % steps.all.size
+  var keys = pilot.step_keys(step)
   keys.truncate(progress)
   for burst in bursts {
     keys.push(burst.key)
     keys.grow_by(burst.ticks, none)
   }
 
-  watch(index, keys)
+  watch(step, keys)
 }
 
 test "a warning blinks" {
-  var scene = Scene.new(stages.all[4]), blinks = ""
+  var scene = Scene.new(steps.all[4]), blinks = ""
   _ = follow(edit scene, parse("to 20"))
   for ticks in 0..20 {
     blinks.add(if read_bar(cells_of(scene, ticks), 2, 5, 74).is_lit { "#" } else { "." })
@@ -148,7 +148,7 @@ type Units = Int where 1 <= it <= 24
 type Obstacles = List<Obstacle> where it.size <= 5
 
 // Each folder has a task of its own, and the top bar totals them all.
-fn stage_with(obstacles: [Obstacle]) -> Stage {
+fn layout_with(obstacles: [Obstacle]) -> Layout {
   var folders = List<Icon>(), x = 3
   var tasks: List<Bar> = [task("ground", (0, 20), 78, done: 9, of: 9)]
   for at, obstacle in obstacles {
@@ -157,11 +157,11 @@ fn stage_with(obstacles: [Obstacle]) -> Stage {
     tasks.push(hidden("task", (15 * at, 11), 14, units: obstacle.units, folder: "{at}"))
   }
 
-  Stage { ..stages.all[0], start: (3, 19), folders, root: parent("all", (0, 5), 78, tasks) }
+  Layout { ..steps.all[0], start: (3, 19), folders, root: parent("all", (0, 5), 78, tasks) }
 }
 
 test "a bar blinks all through each warning, whatever other folders do" (obstacles: Obstacles) {
-  var scene = Scene.new(stage_with(obstacles)), blinks = ""
+  var scene = Scene.new(layout_with(obstacles)), blinks = ""
   scene.press(:right)
   for ticks in 0..80 {
     scene.tick()

@@ -1,6 +1,6 @@
 // A folder of work that the installer doesn't know of yet. A touch sets off a warning, and after
 // that it gives up one unit of work in each tick. So bars slide back, and are exact all the way.
-import ./stage { Icon }
+import ./layout { Icon }
 
 // This is about a second and a quarter.
 pub const warning_ticks = 18

@@ -1,11 +1,11 @@
-// A run through the stages, or an attempt at one of them, against the clock.
+// A run through the steps, or an attempt at one of them, against the clock.
 part proofs/game
 
+import ./layout { Layout }
 import ./player { Move, Player }
 import ./records { Records, Run, Spot, beats, is_merge_of, loses_nothing }
 import ./scene { Scene, is_in_open_door, shrinks_only_after_warning, stands_only_on_floor }
-import ./stage { Stage }
-import ./stages
+import ./steps
 
 pub const tick_time = 70ms
 
@@ -15,7 +15,7 @@ pub type Game {
   pub readonly mode: Mode = :title,
   // An attempt at one step ends at its door, and is never part of a run.
   pub readonly is_practice: Bool = false,
-  pub readonly stage_index: Size = 0,
+  pub readonly step: Size = 0,
   pub readonly scene: Scene,
   // The clock counts ticks, which wait for a save, but go on while the terminal is stalled.
   pub readonly ticks: Size = 0,
@@ -28,17 +28,17 @@ pub type Game {
   pub readonly records: Records,
   // The records as they stood when this run or attempt began, which its times are compared with.
   pub readonly to_beat: Records,
-} where stage_index < stages.all.size
+} where step < steps.all.size
   claim stands_only_on_floor(@scene)
-  // **No floor goes without warning,** until a roll back, the next stage, or a start of something
+  // **No floor goes without warning,** until a roll back, the next step, or a start of something
   // new.
   claim every method except [roll_back, practice, go_to_title] {
     shrinks_only_after_warning(old @scene, @scene)
-      or @stage_index == old @stage_index + 1
+      or @step == old @step + 1
       or (old @mode is :escaped and @mode is :playing)
   }
 
-  // Only a tick or a skip ends a stage. The other exceptions each say when they start afresh.
+  // Only a tick or a skip ends a step. The other exceptions each say when they start afresh.
   claim every method except [tick, skip, roll_back, practice, go_to_title] {
     old @mode is :escaped or (is_undisturbed(old self, self) and @mode is not :escaped)
   }
@@ -47,11 +47,11 @@ pub type Game {
   claim if @is_practice {
     @doors.is_empty() and @ticks == @trail.size
   } else {
-    @doors.size == @stage_index + (if @mode is :escaped { 1 } else { 0 })
-      and @ticks == (if @stage_index == 0 { 0 } else { @doors[@stage_index - 1] }) + @trail.size
-      and (@mode is not :escaped or @stage_index == 5)
+    @doors.size == @step + (if @mode is :escaped { 1 } else { 0 })
+      and @ticks == (if @step == 0 { 0 } else { @doors[@step - 1] }) + @trail.size
+      and (@mode is not :escaped or @step == 5)
   }
-  claim if @mode is :title { not @is_practice and @stage_index == 0 and @ticks == 0 }
+  claim if @mode is :title { not @is_practice and @step == 0 and @ticks == 0 }
 
   // Each step that a run has left behind was skipped, or has a record that's at least as quick.
   claim every step in 0..@doors.size { @skipped.has(step) or is_matched(@records, @doors, step) }
@@ -62,7 +62,7 @@ pub type Game {
 
 // Whether the bars, the folders and the clock are all just as they were.
 pub spec fn is_undisturbed(before: Game, after: Game) -> Bool {
-  after.stage_index == before.stage_index
+  after.step == before.step
     and after.is_practice == before.is_practice
     and after.to_beat == before.to_beat
     and after.ticks == before.ticks
@@ -82,12 +82,12 @@ spec fn is_matched(records: Records, doors: [Size], step: Int) -> Bool {
 
 // Whether a run or an attempt is about to begin at this step, with nothing left over from another.
 pub spec fn is_fresh(game: Game, step: Int, is_practice: Bool) -> Bool {
-  game.stage_index == step
+  game.step == step
     and game.is_practice == is_practice
     and game.ticks == 0
     and game.skipped.is_empty()
     and game.to_beat == game.records
-    and is_at_start_of_stage(game)
+    and is_at_start_of_step(game)
 }
 
 pub fn Game.new(take records: Records = Records.new()) -> Game {
@@ -100,21 +100,19 @@ pub fn Game.new(take records: Records = Records.new()) -> Game {
 fn fresh(take records: Records, mode: Mode, step: Size, is_practice: Bool) -> Game {
   proved require mode is not :escaped and if is_practice { mode is not :title } else { step == 0 }
 
-  scene = Scene.new(stages.all[step])
-  Game { mode, is_practice, stage_index: step, scene, to_beat: copy records, records }
+  scene = Scene.new(steps.all[step])
+  Game { mode, is_practice, step: step, scene, to_beat: copy records, records }
 }
 
-// Whether the bars, the folders, the door and the cursor are all as the stage lays them out.
-pub fn is_at_start_of_stage(game: Game) -> Bool {
-  game.scene == Scene.new(stages.all[game.stage_index])
-}
+// Whether the bars, the folders, the door and the cursor are all as the step lays them out.
+pub fn is_at_start_of_step(game: Game) -> Bool { game.scene == Scene.new(steps.all[game.step]) }
 
-pub fn Game.stage(self) -> read Stage { stages.all[@stage_index] }
+pub fn Game.layout(self) -> read Layout { steps.all[@step] }
 
-pub fn Game.is_on_last_stage(self) -> Bool { @stage_index == stages.all.size - 1 }
+pub fn Game.is_on_last_step(self) -> Bool { @step == steps.all.size - 1 }
 
 pub fn Game.is_at_dead_end(self) -> Bool {
-  @stage().dead_end is some(tasks) and tasks.all(name => @scene.is_task_finished(name))
+  @layout().dead_end is some(tasks) and tasks.all(name => @scene.is_task_finished(name))
 }
 
 // The time of a step that this run has left behind, or none if it was skipped.
@@ -137,7 +135,7 @@ pub fn Game.is_step_record(self, step: Size, ticks: Size) -> Bool {
 
 // Where the cursor of this step's record was after as many ticks, until it reached the door.
 pub fn Game.ghost(self) -> Spot? {
-  best = try @records.steps[@stage_index]
+  best = try @records.steps[@step]
   if 0 < @trail.size < best.size { best[@trail.size - 1] } else { none }
 }
 
@@ -149,20 +147,20 @@ pub fn Game.can_practice(self, step: Size) -> Bool {
 pub fn Game.play(edit self) {
   claim if old @mode is not :escaped { self == Game { ..old self, mode: :playing } }
   claim if old @mode is :escaped {
-    is_fresh(self, if old @is_practice { old @stage_index } else { 0 }, old @is_practice)
+    is_fresh(self, if old @is_practice { old @step } else { 0 }, old @is_practice)
   }
 
   claim @mode is :playing
 
   if @mode is :escaped {
-    self = fresh(@records, :playing, if @is_practice { @stage_index } else { 0 }, @is_practice)
+    self = fresh(@records, :playing, if @is_practice { @step } else { 0 }, @is_practice)
   }
 
   @mode = :playing
 }
 
 pub fn Game.practice(edit self, step: Size) {
-  require step < stages.all.size
+  require step < steps.all.size
   spec bests = (old @records).steps
   claim if old @mode is :title
       and (step == 0 or bests[step - 1] is not none or bests[step] is not none) {
@@ -199,44 +197,44 @@ pub fn Game.press(edit self, move: Move) {
   if @mode is :playing { @scene.press(move) }
 }
 
-// Puts the stage back as it began. In practice, that's a fresh attempt.
+// Puts the step back as it began. In practice, that's a fresh attempt.
 pub fn Game.roll_back(edit self) {
-  // **I can always get out.** All of the stage is restored, and the rest of a run is left alone.
+  // **I can always get out.** All of the step is restored, and the rest of a run is left alone.
   claim @mode == old @mode
   claim if not old @is_practice { self == Game { ..old self, scene: @scene } }
-  claim if @mode is :title | :escaped { self == old self } else { is_at_start_of_stage(self) }
+  claim if @mode is :title | :escaped { self == old self } else { is_at_start_of_step(self) }
   claim if old @is_practice and @mode is :playing | :paused {
-    is_fresh(self, old @stage_index, is_practice: true)
+    is_fresh(self, old @step, is_practice: true)
   }
 
   if @mode is :title | :escaped { return }
   if @is_practice {
-    self = fresh(@records, @mode, @stage_index, is_practice: true)
+    self = fresh(@records, @mode, @step, is_practice: true)
   } else {
-    @scene = Scene.new(@stage())
+    @scene = Scene.new(@layout())
   }
 }
 
 pub spec fn is_skippable(game: Game) -> Bool {
-  game.mode is :paused and not game.is_practice and game.stage_index < 5
+  game.mode is :paused and not game.is_practice and game.step < 5
 }
 
 // Whether `after` is paused at the start of the next step, with a skip in place of a door.
 pub spec fn is_skip(before: Game, after: Game) -> Bool {
-  after.stage_index == before.stage_index + 1
-    and is_at_start_of_stage(after)
+  after.step == before.step + 1
+    and is_at_start_of_step(after)
     and after.trail.is_empty()
     and after.mode is :paused
     and not after.is_practice
     and after.doors == before.doors + [before.ticks]
-    and after.skipped == before.skipped + [before.stage_index]
+    and after.skipped == before.skipped + [before.step]
     and after.to_beat == before.to_beat
 }
 
 pub fn Game.can_skip(self) -> Bool {
   claim result == is_skippable(self)
 
-  @mode is :paused and not @is_practice and not @is_on_last_stage()
+  @mode is :paused and not @is_practice and not @is_on_last_step()
 }
 
 // Gives up on this step, which earns no record, and waits at the start of the next.
@@ -248,11 +246,11 @@ pub fn Game.skip(edit self) {
   claim @ticks == old @ticks
 
   if not @can_skip() { return }
-  @skipped.push(@stage_index)
+  @skipped.push(@step)
   @doors.push(@ticks)
-  @stage_index += 1
+  @step += 1
   @trail.clear()
-  @scene = Scene.new(@stage())
+  @scene = Scene.new(@layout())
 }
 
 // Takes in the better times that another game has saved.
@@ -274,14 +272,14 @@ pub fn Game.tick(edit self) {
   // Nothing moves while the clock is stopped.
   claim if old @mode is not :playing { self == old self }
 
-  // A stage ends just when a tick leaves the cursor in a door that has no filled cell on top.
+  // A step ends just when a tick leaves the cursor in a door that has no filled cell on top.
   claim if old @mode is :playing {
     if not is_in_open_door(ticked(old @scene)) {
-      @mode is :playing and @stage_index == old @stage_index and @scene == ticked(old @scene)
-    } else if not @is_practice and old @stage_index + 1 < stages.all.size {
-      @mode is :playing and @stage_index == old @stage_index + 1 and is_at_start_of_stage(self)
+      @mode is :playing and @step == old @step and @scene == ticked(old @scene)
+    } else if not @is_practice and old @step + 1 < steps.all.size {
+      @mode is :playing and @step == old @step + 1 and is_at_start_of_step(self)
     } else {
-      @mode is :escaped and @stage_index == old @stage_index and @scene == ticked(old @scene)
+      @mode is :escaped and @step == old @step and @scene == ticked(old @scene)
     }
   }
 
@@ -300,18 +298,18 @@ pub fn Game.tick(edit self) {
   }
 
   // The trail is where the cursor really went.
-  claim if old @mode is :playing and @stage_index == old @stage_index {
+  claim if old @mode is :playing and @step == old @step {
     is_extended(old @trail, @trail, @scene.player)
   }
 
   if @mode is not :playing { return }
-  is_last = @is_on_last_stage()
+  is_last = @is_on_last_step()
   @ticks += 1
   @scene.tick()
   @trail.push(Spot { x: u8(@scene.player.x), y: u8(@scene.player.y) })
   if not @scene.is_through_door() { return }
 
-  @records.offer_step(@stage_index, @trail)
+  @records.offer_step(@step, @trail)
   if @is_practice {
     @mode = :escaped
     return
@@ -324,9 +322,9 @@ pub fn Game.tick(edit self) {
     // allow(slow-guard): it looks at six numbers, once in a run.
     if @skipped.is_empty() { @records.offer_run(Run { doors: @doors }) }
   } else {
-    @stage_index += 1
+    @step += 1
     @trail.clear()
-    @scene = Scene.new(@stage())
+    @scene = Scene.new(@layout())
   }
 }
 
@@ -334,12 +332,11 @@ pub fn Game.tick(edit self) {
 // `cursor` in it.
 spec fn is_recorded(before: Game, after: Game, cursor: Player) -> Bool {
   (was, now) = (before.records, after.records)
-  is_whole_run = not before.is_practice and before.stage_index == 5 and before.skipped.is_empty()
+  is_whole_run = not before.is_practice and before.step == 5 and before.skipped.is_empty()
   takes_run = is_whole_run and (was.run is not some(best) or after.ticks < best.doors[5])
   (if takes_run { now.run is some(run) and run.doors == after.doors } else { now.run == was.run })
     and every step, record in was.steps {
-      if step == before.stage_index
-          and (record is not some(held) or before.trail.size + 1 < held.size) {
+      if step == before.step and (record is not some(held) or before.trail.size + 1 < held.size) {
         now.steps[step] is some(trail) and is_extended(before.trail, trail, cursor)
       } else {
         now.steps[step] == record

@@ -89,7 +89,7 @@ test "a run after one with a skip can be the best, whether that one was finished
   game.play()
   for _ in 0..5 { game.skip_after(0) }
   if each(false, true) {
-    pilot.replay(edit game, pilot.stage_keys(5))
+    pilot.replay(edit game, pilot.step_keys(5))
   } else {
     game.pause()
     game.go_to_title()

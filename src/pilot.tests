@@ -2,7 +2,7 @@
 import ./game { Game }
 import ./player { Move }
 import ./scene { Scene }
-import ./stages
+import ./steps
 import ./walkthrough
 
 pub type Action =
@@ -77,13 +77,13 @@ fn key_for(action: Action, scene: Scene, ticks: Int) -> Move? {
   }
 }
 
-// The key before each tick of the walkthrough of this stage.
-pub fn stage_keys(index: Size) -> List<Move?> {
-  var scene = Scene.new(stages.all[index])
-  follow(edit scene, parse(walkthrough.routes[index]))
+// The key before each tick of the walkthrough of this step.
+pub fn step_keys(step: Size) -> List<Move?> {
+  var scene = Scene.new(steps.all[step])
+  follow(edit scene, parse(walkthrough.routes[step]))
 }
 
-pub fn game_keys() -> List<Move?> { List.filled_by(stages.all.size, stage_keys).join([]) }
+pub fn game_keys() -> List<Move?> { List.filled_by(steps.all.size, step_keys).join([]) }
 
 pub table letter_for(move: Move) -> Str {
   :left  => "a"
@@ -92,10 +92,10 @@ pub table letter_for(move: Move) -> Str {
   :stomp => "s"
 }
 
-// The walkthrough of this stage, after standing still for long enough that it takes this many
+// The walkthrough of this step, after standing still for long enough that it takes this many
 // ticks.
-pub fn keys_taking(index: Size, ticks: Size) -> List<Move?> {
-  keys = stage_keys(index)
+pub fn keys_taking(step: Size, ticks: Size) -> List<Move?> {
+  keys = step_keys(step)
   List.filled<Move?>(ticks - keys.size, none) + keys
 }
 

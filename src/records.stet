@@ -1,7 +1,7 @@
 // The player's best run, and their best time for each step. Times are counted in ticks.
 import bytes { Bytes }
 
-// This is part of the file's format, so another stage would need a new version of it.
+// This is part of the file's format, so another step would need a new version of it.
 const step_count = 6
 
 // A cell of the field.

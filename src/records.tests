@@ -1,6 +1,6 @@
-import ./stages
+import ./steps
 
-expect step_count == stages.all.size
+expect step_count == steps.all.size
 
 // A trail that stays in this column, which tells it from another of the same time.
 fn trail(ticks: Size, x: u8 = 0) -> Trail { List.filled(ticks, Spot { x, y: 0 }) }

@@ -1,11 +1,11 @@
-// One stage while it's being played: its bars, its folders, its door and the cursor.
+// One step while it's being played: its bars, its folders, its door and the cursor.
 part scene_terms, proofs/scene
 
 import ./folder { Folder, is_one_tick_on, warning_ticks }
 import ./player {
   Floor, Move, Player, field_rows, gives_way, has_floor, moves_a_cell_at_most, ticks_aloft,
 }
-import ./stage { Bar, Door, Icon, Stage, Track, door_width }
+import ./layout { Bar, Door, Icon, Layout, Track, door_width }
 import ./work { Node, Work, is_part_of, only_finishes, units_for }
 
 // A bar has the same index in `tracks` as in `work`. Its length isn't stored anywhere.
@@ -30,13 +30,13 @@ pub type Scene {
     if stands_only_on_floor(old self) { stands_only_on_floor(self) }
   }
 
-pub fn Scene.new(stage: Stage) -> Scene {
+pub fn Scene.new(layout: Layout) -> Scene {
   claim stands_only_on_floor(result)
 
-  (start, player) = (stage.start, Player.new(stage.start.0, stage.start.1))
-  folders = stage.folders.map(icon => Folder.new(icon))
-  var scene = Scene { work: Work.new(), folders, door: stage.door, player, start }
-  scene.add_bar(stage.root, none)
+  (start, player) = (layout.start, Player.new(layout.start.0, layout.start.1))
+  folders = layout.folders.map(icon => Folder.new(icon))
+  var scene = Scene { work: Work.new(), folders, door: layout.door, player, start }
+  scene.add_bar(layout.root, none)
   scene.player = scene.player_at_start()
   scene
 }
@@ -155,7 +155,7 @@ pub fn Scene.is_door_shut(self) -> Bool {
 }
 
 // Returns whether the door would stay shut even if every folder were opened. Stomps only lengthen
-// bars, so the stage then has to be rolled back.
+// bars, so the step then has to be rolled back.
 pub fn Scene.is_door_sealed(self) -> Bool {
   claim result == is_covered_for_good(self)
   claim if result { is_door_covered(self) }

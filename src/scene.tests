@@ -1,8 +1,8 @@
+import ./layout { Icon, hidden, parent, task }
 import ./pilot { follow }
-import ./stage { Icon, hidden, parent, task }
 
 // The bars are numbered in this order, from 0.
-const sample = Stage {
+const sample = Layout {
   title: "Sample",
   hint: "",
   start: (2, 19),
@@ -44,7 +44,7 @@ test "a stomp beside a task or below it misses" {
 }
 
 test "a parent can't be stomped" {
-  var scene = Scene.new(Stage { ..sample, start: (42, 13) })
+  var scene = Scene.new(Layout { ..sample, start: (42, 13) })
   _ = follow(edit scene, [:stomp])
   expect scene.player.y == 13 and lengths(scene) == [20, 20, 6, 5, 0]
 }
@@ -56,12 +56,12 @@ test "the empty part of a bar is no floor, and a fall keeps the work that was do
 }
 
 test "the cursor leaves by touching the door" {
-  var scene = Scene.new(Stage { ..sample, door: Door { x: 4, y: 18 } })
+  var scene = Scene.new(Layout { ..sample, door: Door { x: 4, y: 18 } })
   _ = follow(edit scene, [:run_to(19)])
   expect scene.is_through_door() and scene.player.x == 4
 }
 
-const with_folder = Stage {
+const with_folder = Layout {
   ..sample,
   folders: [Icon { name: "more", x: 5, y: 19 }],
   root: parent("all", (0, 5), 60, [
@@ -119,7 +119,7 @@ test "a folder can be jumped over" {
 }
 
 // The door is beneath the ground, which fills columns 0 to 39.
-fn with_door_at(x: Int) -> Scene { Scene.new(Stage { ..with_folder, door: Door { x, y: 21 } }) }
+fn with_door_at(x: Int) -> Scene { Scene.new(Layout { ..with_folder, door: Door { x, y: 21 } }) }
 
 test "a single filled cell holds a door shut" {
   expect with_door_at(39).is_door_shut()
@@ -127,7 +127,7 @@ test "a single filled cell holds a door shut" {
 }
 
 // The door is beneath "fonts", which fills columns 0 to 29 until the folder opens.
-const with_trapdoor = Stage {
+const with_trapdoor = Layout {
   ..with_folder,
   door: Door { x: 22, y: 18 },
   root: parent("all", (0, 5), 60, [
@@ -159,7 +159,7 @@ test "finishing too much work shuts a door again, for good" {
 }
 
 test "a cursor that starts in the air never stands there, even when it comes back from a fall" {
-  var scene = Scene.new(Stage { ..sample, start: (50, 19) }), rows = List<Int>()
+  var scene = Scene.new(Layout { ..sample, start: (50, 19) }), rows = List<Int>()
   for _ in 0..7 {
     expect scene.player.motion is :falling
     rows.push(scene.player.y)

@@ -1,7 +1,7 @@
 // What each key does, and when the game ticks.
 import extra/term_ui as ui
 import extra/tui { Key }
-import ./game { Game, is_at_start_of_stage, is_skip, is_skippable, is_undisturbed, tick_time }
+import ./game { Game, is_at_start_of_step, is_skip, is_skippable, is_undisturbed, tick_time }
 import ./keeper { Keeper }
 import ./window
 
@@ -47,15 +47,15 @@ fn handle_key(edit game: Game, key: Key) {
     or (key is :char('1'..='6') and (old game).mode is :title)
     or (key is :char('t' | 'T') and (old game).mode is :paused | :escaped)
 
-  // **I can always get out.** R restores the stage at any point, and zeroes the clock only in
+  // **I can always get out.** R restores the step at any point, and zeroes the clock only in
   // practice.
   claim if key is :char('r' | 'R') {
     game.ticks
         == (if game.is_practice and game.mode is not :escaped { 0 } else { (old game).ticks })
       and game.is_practice == (old game).is_practice
-      and game.stage_index == (old game).stage_index
+      and game.step == (old game).step
       and game.mode == (old game).mode
-      and if game.mode is :title | :escaped { game == old game } else { is_at_start_of_stage(game) }
+      and if game.mode is :title | :escaped { game == old game } else { is_at_start_of_step(game) }
   }
 
   // **A skip moves on by exactly one step, and never changes the clock.**

@@ -9,7 +9,7 @@ import ./pilot
 import ./player { Move }
 import ./records { Records, Run, Spot }
 import ./scene { Scene }
-import ./stages
+import ./steps
 import ./walkthrough
 
 with Fs, Disk, FileInfo, FileControl = FakeDisk.new()
@@ -156,16 +156,16 @@ test "a screen of any size can be drawn" (columns: u8, rows: u8) {
   expect sitting.screen().contains("I accept") == (columns >= 80 and rows >= 24)
 }
 
-test "a sealed door is announced, until the stage is rolled back" {
+test "a sealed door is announced, until the step is rolled back" {
   var sitting = Sitting.new()
   sitting.game.play()
-  var scene = Scene.new(stages.all[4])
+  var scene = Scene.new(steps.all[4])
   too_much = pilot.follow(edit scene, pilot.parse(walkthrough.finishing_every_dependency))
-  pilot.replay(edit sitting.game, List.filled_by(4, pilot.stage_keys).join([]) + too_much)
+  pilot.replay(edit sitting.game, List.filled_by(4, pilot.step_keys).join([]) + too_much)
   expect sitting.screen().contains("the door is sealed")
   sitting.play("r")
   expect not sitting.screen().contains("the door is sealed")
-  expect sitting.screen().contains("Step 5 of 6") and sitting.game.scene == Scene.new(stages.all[4])
+  expect sitting.screen().contains("Step 5 of 6") and sitting.game.scene == Scene.new(steps.all[4])
 }
 
 test "the ending shows the time, and the best time if that was quicker" {
@@ -259,7 +259,7 @@ fn Sitting.follow(edit self, keys: [Move?]) {
 // Returns what the title says of each step.
 fn Sitting.steps(edit self) -> List<Text> {
   List.filled_by(6, step => {
-    name = "{step + 1} {stages.all[step].title}"
+    name = "{step + 1} {steps.all[step].title}"
     copy (@row(name)[name.size..].words().first() else panic("nothing follows {name}"))
   })
 }
@@ -391,7 +391,7 @@ test "the ghost retraces the best time, touches nothing, and starts again with e
 test "a roll back in a run doesn't restart the ghost, and the next step does" {
   var sitting = sitting_with_ghost()
   sitting.play("2")
-  pilot.replay(edit sitting.game, pilot.stage_keys(1))
+  pilot.replay(edit sitting.game, pilot.step_keys(1))
   sitting.play("t\r", 10)
   sitting.play("r")
   expect sitting.top_border().contains("0:00.70")
@@ -436,7 +436,7 @@ test "the title and the pause both tell of G, T and the numbers" {
 test "the ghost is where the cursor was at that tick, if that's blank, and changes no other cell" {
   set_time_limit(120s)
   step = each(0..6)
-  keys = pilot.stage_keys(step)
+  keys = pilot.step_keys(step)
   var haunted = Sitting.new(), places = List<(Int, Int)>()
   haunted.play("\r")
   for before in 0..step {
@@ -514,7 +514,7 @@ test "the window says that a save failed, wherever the player goes, until one wo
   Fs.free_bytes = 0
   sitting.play("\r")
   for step in 0..6 {
-    sitting.finish(pilot.stage_keys(step))
+    sitting.finish(pilot.step_keys(step))
     expect sitting.screen().contains("wasn't saved")
   }
 
@@ -562,12 +562,12 @@ test "every dialog fits inside the field, even with times of over an hour" {
   expect sitting.is_boxed()
 
   sitting.play("p")
-  pilot.replay(edit sitting.game, List.filled_by(4, pilot.stage_keys).join([]))
+  pilot.replay(edit sitting.game, List.filled_by(4, pilot.step_keys).join([]))
   expect sitting.top_border().contains(" Resolving dependencies ─")
     and sitting.top_border().contains("P: help")
   expect sitting.split().starts_with("-419:")
 
-  pilot.replay(edit sitting.game, pilot.stage_keys(4) + pilot.stage_keys(5))
+  pilot.replay(edit sitting.game, pilot.step_keys(4) + pilot.step_keys(5))
   expect sitting.is_boxed() and sitting.screen().count("New record") == 7
 }
 
@@ -638,11 +638,11 @@ test "the cursor's run doesn't carry over a skip, and R goes back to the new ste
 
   sitting.play("R")
   expect sitting.top_border().contains("Step 2 of 6") and sitting.clock() == "0:22.40"
-  expect sitting.game.scene == Scene.new(stages.all[1])
+  expect sitting.game.scene == Scene.new(steps.all[1])
 }
 
 test "a sealed door doesn't stop a skip" {
-  var sitting = Sitting.new(), scene = Scene.new(stages.all[4])
+  var sitting = Sitting.new(), scene = Scene.new(steps.all[4])
   sitting.play("\rpnnnnp")
   too_much = pilot.follow(edit scene, pilot.parse(walkthrough.finishing_every_dependency))
   pilot.replay(edit sitting.game, too_much)
@@ -654,7 +654,7 @@ test "a sealed door doesn't stop a skip" {
 }
 
 test "a dead end is announced in a run or practice, paused or not, until it's left behind" {
-  var sitting = sitting_with_best_run(), scene = Scene.new(stages.all[4])
+  var sitting = sitting_with_best_run(), scene = Scene.new(steps.all[4])
   sitting.play(each("\rpnnnnp", "5"))
   too_much = pilot.follow(edit scene, pilot.parse(walkthrough.finishing_docs_and_samples))
   pilot.replay(edit sitting.game, too_much)
@@ -709,7 +709,7 @@ test "N does nothing at the title, during play, in practice or at an ending, and
 test "after a skip, the new step's ghost sets off when play resumes" {
   var sitting = sitting_with_best_run()
   sitting.play("2")
-  pilot.replay(edit sitting.game, pilot.stage_keys(1))
+  pilot.replay(edit sitting.game, pilot.step_keys(1))
   sitting.play("t")
   sitting.get_stuck()
   sitting.play("N", 5)
@@ -747,8 +747,8 @@ test "the ending says which step was skipped, and Enter starts afresh" {
     pilot.replay(edit sitting.game, pilot.keys_taking(step, 300))
   }
 
-  for step, stage in stages.all {
-    name = "{step + 1} {stage.title}"
+  for step, layout in steps.all {
+    name = "{step + 1} {layout.title}"
     expect sitting.row(name) == "{name} {if step == 0 { "Skipped" } else { "0:21.00" }} +0:00.70"
   }
 

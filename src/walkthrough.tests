@@ -1,4 +1,4 @@
-// Ways through the stages, in the words that pilot.parse reads.
+// Ways through the steps, in the words that pilot.parse reads.
 
 pub const routes: List<Text> = [welcome, drivers, extras, offers, dependencies, finishing_up]
 

@@ -4,7 +4,7 @@ import ./draw { gray, ink, white, yellow }
 import ./game { Game, format_split, format_time }
 import ./keeper { Status }
 import ./player { field_columns, field_rows }
-import ./stages
+import ./steps
 
 const columns = field_columns + 2
 const rows = field_rows + 2
@@ -41,7 +41,7 @@ pub fn paint(edit screen: Frame, game: Game, shows_ghost: Bool, saving: Status) 
     edit field,
     game.scene,
     game.ticks,
-    door_sign: if game.is_on_last_stage() { "EXIT" } else { "NEXT" },
+    door_sign: if game.is_on_last_step() { "EXIT" } else { "NEXT" },
   )
   dialog(edit field, dialog_lines(game, saving))
 
@@ -51,7 +51,7 @@ pub fn paint(edit screen: Frame, game: Game, shows_ghost: Bool, saving: Status) 
   screen.put_frame((screen.columns - columns) / 2, (screen.rows - rows) / 2, window)
 }
 
-// No stage uses this corner, and only the title's dialog reaches it.
+// No step uses this corner, and only the title's dialog reaches it.
 fn unsaved_notice(edit field: Frame) {
   notice = " Your new record wasn't saved. "
   field.put(field.columns - 1 - notice.size, 0, notice, Style { ..ink(yellow), reverse: true })
@@ -60,7 +60,7 @@ fn unsaved_notice(edit field: Frame) {
 fn border(edit window: Frame, game: Game) {
   box(edit window, (0, 0), (columns, rows), ink(gray))
   bold = Style { ..ink(white), bold: true }
-  window.put(2, 0, " Step {game.stage_index + 1} of {stages.all.size}: {game.stage().title} ", bold)
+  window.put(2, 0, " Step {game.step + 1} of {steps.all.size}: {game.layout().title} ", bold)
   clock = " {format_time(game.ticks)} "
   window.put(columns - 2 - clock.size, 0, clock, bold)
   if game.is_practice { window.put(status_column, 0, " Practice ", bold) }
@@ -74,7 +74,7 @@ fn border(edit window: Frame, game: Game) {
     notice = " {reason} Press R to roll back. "
     window.put(2, rows - 1, notice, Style { ..ink(yellow), reverse: true })
   } else {
-    window.put(2, rows - 1, " {game.stage().hint} ", ink(white))
+    window.put(2, rows - 1, " {game.layout().hint} ", ink(white))
   }
 }
 
@@ -127,11 +127,11 @@ fn introduction(saving: Status) -> List<Text> {
   }
 }
 
-fn step_name(step: Size) -> Text { "{step + 1} {stages.all[step].title}" }
+fn step_name(step: Size) -> Text { "{step + 1} {steps.all[step].title}" }
 
 // The steps are in two columns, to leave room for the help.
 fn record_lines(game: Game) -> List<Text> {
-  half = stages.all.size / 2
+  half = steps.all.size / 2
   var lines = aligned(List.filled_by<List<Text>>(half, step => [
     step_name(step),
     step_status(game, step),
@@ -152,7 +152,7 @@ fn step_status(game: Game, step: Size) -> Text {
 }
 
 fn practice_ending(game: Game) -> List<Text> {
-  step = game.stage_index
+  step = game.step
   best = game.records.step_ticks(step) else panic("a step that has been finished has a record")
   [
     "STEP {step + 1} IS DONE",
@@ -169,7 +169,7 @@ fn time_line(ticks: Size, is_record: Bool) -> Text {
 }
 
 fn run_ending(game: Game) -> List<Text> {
-  steps = List.filled_by<List<Text>>(stages.all.size, step => {
+  table_rows = List.filled_by<List<Text>>(steps.all.size, step => {
     ticks = game.step_ticks(step)
     [
       step_name(step),
@@ -179,7 +179,7 @@ fn run_ending(game: Game) -> List<Text> {
     ]
   })
 
-  ["YOU GOT OUT", ""] + aligned(steps) + [
+  ["YOU GOT OUT", ""] + aligned(table_rows) + [
     "",
     time_line(game.ticks, game.is_run_record()),
     best_run_line(game),

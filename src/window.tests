@@ -1,16 +1,16 @@
 // Plays from the keyboard, and checks the rules against the whole window after every tick. What it
-// expects comes from the stage's layout and each task's counts, by sums and divisions of its own.
+// expects comes from the step's layout and each task's counts, by sums and divisions of its own.
 import system { FakeDisk }
 import extra/term_ui as ui
 import extra/tui { Color }
 import ./game { tick_time }
 import ./keeper { Keeper, Place }
+import ./layout { Bar, Door, Layout, Track }
 import ./pilot
 import ./player { Move, Player }
 import ./scene { Scene }
 import ./search { Search }
 import ./sight { Sight }
-import ./stage { Bar, Door, Stage, Track }
 import ./view
 import ./walkthrough
 
@@ -143,13 +143,13 @@ fn check_colors(sight: Sight, scene: Scene, plans: [Plan]) {
   }
 }
 
-// Returns the scene where a stomp from here would end, or as it is if that would end the stage.
+// Returns the scene where a stomp from here would end, or as it is if that would end the step.
 fn after_stomp(game: Game) -> Scene {
   var after = copy game
   after.press(:stomp)
   while after.scene.player.motion is :stomping {
     after.tick()
-    if after.mode is :escaped or after.stage_index != game.stage_index { return game.scene }
+    if after.mode is :escaped or after.step != game.step { return game.scene }
   }
 
   after.scene
@@ -172,9 +172,9 @@ fn lies_on(door: Door, track: Track, length: Int) -> Bool {
 }
 
 fn check_door(sight: Sight, game: Game, plans: [Plan]) {
-  (scene, door) = (game.scene, game.stage().door)
+  (scene, door) = (game.scene, game.layout().door)
   is_shut = plans.any(plan => lies_on(door, plan.track, plan.length(scene)))
-  sign = if is_shut { "SHUT" } else if game.stage_index == 5 { "EXIT" } else { "NEXT" }
+  sign = if is_shut { "SHUT" } else if game.step == 5 { "EXIT" } else { "NEXT" }
   expect shows(sight, scene, door.x, door.y, "╔════╗")
   expect shows(sight, scene, door.x, door.y + 1, "║{sign}║")
 
@@ -186,21 +186,21 @@ const sealed_notice = "Too much is finished, and the door is sealed. Press R to 
 const lost_notice = "Too much is finished to get out. Press R to roll back."
 
 fn check_bottom_border(sight: Sight, game: Game, plans: [Plan]) {
-  (scene, door) = (game.scene, game.stage().door)
+  (scene, door) = (game.scene, game.layout().door)
   is_sealed = plans.any(plan => {
     lies_on(door, plan.track, plan.cells(scene, plan.tasks.sum(task => task.units)))
   })
 
   // That's all of credits, docs and samples.
-  is_lost = game.stage_index == 4
-    and plans.any(plan => plan.track.name == "Optional" and plan.done(scene) == 11)
+  is_lost =
+    game.step == 4 and plans.any(plan => plan.track.name == "Optional" and plan.done(scene) == 11)
 
   message = if is_sealed {
     sealed_notice
   } else if is_lost {
     lost_notice
   } else {
-    game.stage().hint
+    game.layout().hint
   }
 
   expect sight.line(field_rows).contains("─ {message} ─")
@@ -216,8 +216,8 @@ fn check_folders(sight: Sight, scene: Scene) {
   }
 }
 
-// Checks that the scene is as the stage lays it out.
-fn check_start(scene: Scene, layout: Stage) {
+// Checks that the scene is as the step lays it out.
+fn check_start(scene: Scene, layout: Layout) {
   expect scene.player == Player.new(layout.start.0, layout.start.1)
   expect scene.folders.map(folder => folder.icon) == layout.folders
   expect scene.folders.all(folder => not folder.is_touched())
@@ -233,7 +233,7 @@ fn check_top_border(sight: Sight, game: Game, ticks: Int) {
   clock =
     "{hundredths / 6000}:{(hundredths / 100 % 60).zero_pad(2)}.{(hundredths % 100).zero_pad(2)}"
   expect sight.line(-1).ends_with(" {clock} ─┐")
-  expect sight.line(-1).contains(" Step {game.stage_index + 1} of 6: {game.stage().title} ")
+  expect sight.line(-1).contains(" Step {game.step + 1} of 6: {game.layout().title} ")
 }
 
 // A player at a terminal, who checks the window after every tick.
@@ -243,17 +243,17 @@ type Watcher {
   shows_ghost: Bool = true,
   keeper: Keeper,
   ticks: Int = 0,
-  // For each tick since the stage began or was rolled back, a reading of each bar.
+  // For each tick since the step began or was rolled back, a reading of each bar.
   history: List<List<Reading>> = [],
 }
 
 data Reading { length: Int, is_lit: Bool }
 
-// Starts a run, and follows the walkthroughs up to this stage without looking.
-fn Watcher.new(stage_index: Size, size: (Int, Int) = (80, 24)) -> Watcher {
+// Starts a run, and follows the walkthroughs up to this step without looking.
+fn Watcher.new(step: Size, size: (Int, Int) = (80, 24)) -> Watcher {
   var game = Game.new()
   game.play()
-  keys = List.filled_by(stage_index, pilot.stage_keys).join([])
+  keys = List.filled_by(step, pilot.step_keys).join([])
   for key in keys {
     if key is some(move) { game.press(move) }
     game.tick()
@@ -276,7 +276,7 @@ fn Watcher.check(edit self) {
   check_top_border(sight, @game, @ticks)
   if @game.mode is :escaped { return }
 
-  (scene, plans) = (@game.scene, plans_of(@game.stage().root))
+  (scene, plans) = (@game.scene, plans_of(@game.layout().root))
   for plan in plans { check_bar(sight, scene, plan) }
   check_floors(sight, scene, plans)
   check_colors(sight, scene, plans)
@@ -284,7 +284,7 @@ fn Watcher.check(edit self) {
   check_door(sight, @game, plans)
   check_bottom_border(sight, @game, plans)
   check_folders(sight, scene)
-  if @history.is_empty() { check_start(scene, @game.stage()) }
+  if @history.is_empty() { check_start(scene, @game.layout()) }
 
   // A bar that shrinks was lit a second ago, and has been for at least half of the time since.
   readings = plans.map(plan => Reading { length: plan.length(scene), is_lit: is_lit(sight, plan) })
@@ -302,7 +302,7 @@ fn Watcher.check(edit self) {
 fn Watcher.play(edit self, keys: [Move?]) {
   for key in keys {
     if @game.mode is :escaped { return }
-    stage_index = @game.stage_index
+    step = @game.step
     if key is some(move) {
       @session.send_keys(pilot.letter_for(move))
       _ = @look()
@@ -311,7 +311,7 @@ fn Watcher.play(edit self, keys: [Move?]) {
     @session.advance(tick_time)
     @ticks += 1
     _ = @look()
-    if @game.stage_index != stage_index { @history.clear() }
+    if @game.step != step { @history.clear() }
     @check()
   }
 }
@@ -325,34 +325,34 @@ fn Watcher.roll_back(edit self) {
 // Pauses, presses N and resumes.
 fn Watcher.skip(edit self) {
   if @game.mode is :escaped { return }
-  stage_index = @game.stage_index
+  step = @game.step
   @session.send_keys("pNp")
   _ = @look()
-  expect @game.stage_index == min(stage_index + 1, 5)
-  if @game.stage_index != stage_index {
+  expect @game.step == min(step + 1, 5)
+  if @game.step != step {
     @history.clear()
     @check()
   }
 }
 
-fn keys_for(stage_index: Size, route: Str) -> List<Move?> {
-  var scene = Scene.new(stages.all[stage_index])
+fn keys_for(step: Size, route: Str) -> List<Move?> {
+  var scene = Scene.new(steps.all[step])
   pilot.follow(edit scene, pilot.parse(route))
 }
 
 test "the window keeps the rules through each walkthrough" {
   set_time_limit(120s)
-  index = each(0..stages.all.size)
-  var watcher = Watcher.new(index)
-  watcher.play(pilot.stage_keys(index))
-  expect watcher.game.stage_index == index + 1 or watcher.game.mode is :escaped
+  step = each(0..steps.all.size)
+  var watcher = Watcher.new(step)
+  watcher.play(pilot.step_keys(step))
+  expect watcher.game.step == step + 1 or watcher.game.mode is :escaped
 }
 
 test "the window keeps the rules on a large terminal, when several folders open together" {
   set_time_limit(120s)
   var watcher = Watcher.new(3, size: (91, 29))
   watcher.play(keys_for(3, walkthrough.accepting_every_offer))
-  expect watcher.game.stage_index == 4
+  expect watcher.game.step == 4
 }
 
 test "a bar blinks for a folder, though another is already at work on it" {
@@ -389,7 +389,7 @@ test "a task that a stomp would drop through isn't marked for one" {
   expect mark != '▼'
 }
 
-test "the door's sign and the notice follow the bars, and a sealed stage can be won after R" {
+test "the door's sign and the notice follow the bars, and a sealed step can be won after R" {
   set_time_limit(120s)
   var watcher = Watcher.new(4)
   expect watcher.look().text(62, 7, 6) == "║SHUT║"
@@ -403,8 +403,8 @@ test "the door's sign and the notice follow the bars, and a sealed stage can be 
   expect watcher.look().line(field_rows).contains("the door is sealed")
 
   watcher.roll_back()
-  watcher.play(pilot.stage_keys(4))
-  expect watcher.game.stage_index == 5
+  watcher.play(pilot.step_keys(4))
+  expect watcher.game.step == 5
 }
 
 fn Watcher.follow(edit self, route: Str) {
@@ -421,7 +421,7 @@ fn Watcher.sees(edit self, count: Str, message: Str) -> Bool {
 test "step 5 says to roll back once docs and samples are finished, until the door is sealed" {
   set_time_limit(120s)
   var watcher = Watcher.new(4)
-  hint = stages.all[4].hint
+  hint = steps.all[4].hint
 
   // A stomp finishes its task a tick before the cursor stands on it.
   keys = keys_for(4, walkthrough.finishing_docs_and_samples)
@@ -449,11 +449,11 @@ test "step 5 keeps its hint, and can be left, with every pad and one of docs and
   watcher.follow(
     each("to 60, jump, to 52, stomp", "to 57, stop, land, to 27, stop, jump, wait 4, stomp")
   )
-  expect watcher.sees("22/27", stages.all[4].hint)
+  expect watcher.sees("22/27", steps.all[4].hint)
 
   watcher.follow("to 40, stop, land, to 8, stop, jump, land, jump, land")
   watcher.follow("to 19, jump, to 57, jump, land")
-  expect watcher.game.stage_index == 5
+  expect watcher.game.step == 5
 }
 
 fn says_to_roll_back(game: Game) -> Bool {
@@ -486,16 +486,16 @@ test "a warning doesn't carry over a skip" {
   set_time_limit(120s)
   var watcher = Watcher.new(2)
   watcher.play(List.filled<Move?>(300, none))
-  for key in pilot.stage_keys(2) {
+  for key in pilot.step_keys(2) {
     watcher.play([key])
     if watcher.history.last_items(1)[0].any(bar => bar.is_lit) { break }
   }
 
-  expect watcher.game.stage_index == 2 and watcher.game.scene.folders[0].is_warning()
+  expect watcher.game.step == 2 and watcher.game.scene.folders[0].is_warning()
   watcher.skip()
   watcher.play(List.filled<Move?>(40, none))
   sight = watcher.look()
-  expect watcher.game.stage().folders.count(icon => sight.text(icon.x, icon.y, 3) == "[+]") == 5
+  expect watcher.game.layout().folders.count(icon => sight.text(icon.x, icon.y, 3) == "[+]") == 5
   expect watcher.history.size == 41 and watcher.history.all(bars => bars == watcher.history[0])
   expect watcher.history[0].all(bar => not bar.is_lit)
 }
@@ -504,11 +504,11 @@ type Ticks = Int where 0 <= it <= 12
 type Slip = press(Move, Ticks) | roll_back | skip
 type Slips = List<Slip> where it.size <= 12
 
-test "the window keeps the rules when a player strays" (stage: u8, progress: u8, slips: Slips) {
+test "the window keeps the rules when a player strays" (choice: u8, progress: u8, slips: Slips) {
   set_time_limit(120s)
-  index = Int(stage) % stages.all.size
-  var watcher = Watcher.new(index)
-  watcher.play(pilot.stage_keys(index).first_items(progress))
+  step = Int(choice) % steps.all.size
+  var watcher = Watcher.new(step)
+  watcher.play(pilot.step_keys(step).first_items(progress))
   for slip in slips {
     match slip {
       :press(move, ticks) => watcher.play([some(move)] + List.filled<Move?>(ticks, none))

@@ -5,7 +5,7 @@ part of game
 fn is_same_play(a: Game, b: Game) -> Bool {
   a.mode == b.mode
     and a.is_practice == b.is_practice
-    and a.stage_index == b.stage_index
+    and a.step == b.step
     and a.scene == b.scene
     and a.ticks == b.ticks
     and a.doors == b.doors

@@ -1,12 +1,12 @@
-// The screens of the installer, in the order that they're played.
+// The steps of the installer, in the order that they're played.
 //
 // A jump rises four rows, so floors are three rows apart. It carries about ten columns to a floor
 // that's one level up, and twelve to one on the same level.
-import ./stage { Door, Icon, Stage, hidden, parent, task }
+import ./layout { Door, Icon, Layout, hidden, parent, task }
 
-pub const all: List<Stage> = [welcome, drivers, extras, offers, dependencies, finishing_up]
+pub const all: List<Layout> = [welcome, drivers, extras, offers, dependencies, finishing_up]
 
-const welcome = Stage {
+const welcome = Layout {
   title: "Welcome",
   hint: "The door is the goal. ←→ run, the other arrow stops. ↑ jumps. ↓ stomps ▼.",
   start: (3, 19),
@@ -21,7 +21,7 @@ const welcome = Stage {
   ]),
 }
 
-const drivers = Stage {
+const drivers = Layout {
   title: "Detecting hardware",
   hint: "An empty task is no floor. Jump above it, and stomp in the air.",
   start: (3, 19),
@@ -40,7 +40,7 @@ const drivers = Stage {
   ]),
 }
 
-const extras = Stage {
+const extras = Layout {
   title: "Checking for extras",
   hint: "A bar holds the door shut. Open the folder [+] to find it more work.",
   start: (3, 19),
@@ -60,7 +60,7 @@ const extras = Stage {
 }
 
 // No folder here has to be opened, and each one's task can be reached if it is.
-const offers = Stage {
+const offers = Layout {
   title: "Special offers",
   hint: "Jump over what you don't want. Whatever flashes is about to slide back.",
   start: (3, 19),
@@ -88,7 +88,7 @@ const offers = Stage {
 }
 
 // "Required" has to be most of the way full to reach the door, and then "Optional" mustn't be full.
-const dependencies = Stage {
+const dependencies = Layout {
   title: "Resolving dependencies",
   hint: "Finish enough to reach the door, but not so much that it shuts again.",
   start: (3, 19),
@@ -111,7 +111,7 @@ const dependencies = Stage {
 }
 
 // The first task is so large that the climb always leaves the exit covered, until "Updates" opens.
-const finishing_up = Stage {
+const finishing_up = Layout {
   title: "Almost finished",
   hint: "Time remaining: 1 second. When the top bar flashes, run for it.",
   start: (3, 19),

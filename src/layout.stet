@@ -1,4 +1,4 @@
-// How one screen of the installer is laid out. The screens themselves are in stages.stet.
+// How one step of the installer is laid out. The steps themselves are in steps.stet.
 import ./player { field_rows }
 
 // Where a bar is. It fills from `x` toward the right, and its caption is on the row below.
@@ -39,7 +39,7 @@ pub fn Door.covers(self, x: Int, y: Int) -> Bool {
   @x <= x < @x + door_width and @y <= y < @y + door_height
 }
 
-pub data Stage {
+pub data Layout {
   title: Text,
   hint: Text,
   // The cursor starts here, and comes back here if it falls off the screen.

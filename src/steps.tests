@@ -1,18 +1,18 @@
+import ./layout { door_width, icon_width }
 import ./pilot { follow, parse }
 import ./player { Floor, Move, Player, field_columns, field_rows }
 import ./scene { Scene }
-import ./stage { door_width, icon_width }
 import ./walkthrough
 
-fn played(start: Stage, route: Str) -> Scene {
+fn played(start: Layout, route: Str) -> Scene {
   var scene = Scene.new(start)
   _ = follow(edit scene, parse(route))
   scene
 }
 
-test "each stage can be finished" {
-  index = each(0..all.size)
-  expect played(all[index], walkthrough.routes[index]).is_through_door()
+test "each step can be finished" {
+  step = each(0..all.size)
+  expect played(all[step], walkthrough.routes[step]).is_through_door()
 }
 
 // Tries every way to run and jump on floors that stay as they are.
@@ -35,7 +35,7 @@ fn can_walk_to_door(scene: Scene) -> Bool {
   false
 }
 
-test "no stage can be finished before its bars have changed" {
+test "no step can be finished before its bars have changed" {
   set_time_limit(120s)
   scene = Scene.new(all[each(0..all.size)])
   expect scene.is_door_shut() or not can_walk_to_door(scene)
@@ -43,10 +43,10 @@ test "no stage can be finished before its bars have changed" {
 }
 
 test "the search finds a door that's in reach" {
-  expect can_walk_to_door(Scene.new(Stage { ..welcome, door: Door { x: 24, y: 13 } }))
+  expect can_walk_to_door(Scene.new(Layout { ..welcome, door: Door { x: 24, y: 13 } }))
 }
 
-test "each parent is above its children, and each stage starts on a finished task" {
+test "each parent is above its children, and each step starts on a finished task" {
   scene = Scene.new(all[each(0..all.size)])
   var starting_tasks = 0
   for bar, node in scene.work.nodes {
@@ -61,7 +61,7 @@ test "each parent is above its children, and each stage starts on a finished tas
   expect starting_tasks == 1
 }
 
-// The cells that each thing in a stage may ever be drawn on.
+// The cells that each thing in a step may ever be drawn on.
 fn spans(scene: Scene) -> List<Floor> {
   var taken = List<Floor>()
   for bar, track in scene.tracks {
