@@ -7,8 +7,6 @@ import ./records { Records, Run, Spot, beats, is_merge_of, loses_nothing }
 import ./scene { Scene, is_in_open_door, shrinks_only_after_warning, stands_only_on_floor }
 import ./steps
 
-pub const tick_time = 70ms
-
 pub type Mode = title | playing | paused | escaped
 
 pub type Game {
@@ -356,14 +354,4 @@ fn ticked(scene: Scene) -> Scene {
   var after = copy scene
   after.tick()
   after
-}
-
-// Returns a time as minutes, seconds and hundredths.
-pub fn format_time(ticks: Size) -> Text {
-  ms = (tick_time * ticks).ms()
-  "{ms / 60_000}:{(ms / 1000 % 60).zero_pad(2)}.{(ms % 1000 / 10).zero_pad(2)}"
-}
-
-pub fn format_split(ticks: Int) -> Text {
-  "{if ticks < 0 { "-" } else { "+" }}{format_time(ticks.abs())}"
 }

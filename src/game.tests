@@ -1,13 +1,5 @@
 import ./pilot
 
-test format_time {
-  0      => "0:00.00"
-  1      => "0:00.07"
-  857    => "0:59.99"
-  858    => "1:00.06"
-  90_000 => "105:00.00"
-}
-
 fn Game.escape(edit self, after_ticks: Int) {
   @play()
   pilot.replay(edit self, List.filled<Move?>(after_ticks, none) + pilot.game_keys())
@@ -97,11 +89,4 @@ test "a run after one with a skip can be the best, whether that one was finished
 
   game.escape(after_ticks: 0)
   expect game.records.run_ticks() == 1054
-}
-
-test format_split {
-  10   => "+0:00.70"
-  -10  => "-0:00.70"
-  0    => "+0:00.00"
-  -858 => "-1:00.06"
 }

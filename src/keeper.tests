@@ -10,11 +10,11 @@ import server/scenarios {
   start_command, write_file,
 }
 import extra/tui
-import ./game { tick_time }
 import ./main
 import ./pilot
 import ./player { Move }
 import ./records { Spot }
+import ./timing { tick_time }
 
 fn screen(game: HostProcess) -> Text {
   var pane = tui.Pane.new(80, 24, 0)

@@ -4,9 +4,10 @@ import io
 import screen_io { ScreenIo }
 import terminal
 import extra/term_ui as ui
-import ./game { Game, format_time }
+import ./game { Game }
 import ./keeper { Keeper, find_place }
 import ./record_file
+import ./timing { format_time }
 import ./view
 
 // The only way that it changes a file is by a save, which merges.

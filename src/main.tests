@@ -4,9 +4,9 @@ import sockets { FakeSignals }
 import system { FakeEnv, FakeLog, FakeStdin, FakeStdout }
 import unix { FakeProcess, FakeTerminal }
 import extra/tui
-import ./game { tick_time }
 import ./pilot
 import ./player { Move }
+import ./timing { tick_time }
 
 with Env = FakeEnv.new(),
   Log = FakeLog.new(),

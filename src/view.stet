@@ -1,8 +1,9 @@
 // What each key does, and when the game ticks.
 import extra/term_ui as ui
 import extra/tui { Key }
-import ./game { Game, is_at_start_of_step, is_skip, is_skippable, is_undisturbed, tick_time }
+import ./game { Game, is_at_start_of_step, is_skip, is_skippable, is_undisturbed }
 import ./keeper { Keeper }
+import ./timing { tick_time }
 import ./window
 
 // This runs again after every key or timer, so it changes the state only inside a handler.

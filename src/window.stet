@@ -1,10 +1,11 @@
 // Paints the installer's window: the border, the clock, the field and any dialog on top of it.
 import extra/tui { Frame, Style }
 import ./draw { gray, ink, white, yellow }
-import ./game { Game, format_split, format_time }
+import ./game { Game }
 import ./keeper { Status }
 import ./player { field_columns, field_rows }
 import ./steps
+import ./timing { format_split, format_time }
 
 const columns = field_columns + 2
 const rows = field_rows + 2

@@ -3,7 +3,6 @@
 import system { FakeDisk }
 import extra/term_ui as ui
 import extra/tui { Color }
-import ./game { tick_time }
 import ./keeper { Keeper, Place }
 import ./layout { Bar, Door, Layout, Track }
 import ./pilot
@@ -11,6 +10,7 @@ import ./player { Move, Player }
 import ./scene { Scene }
 import ./search { Search }
 import ./sight { Sight }
+import ./timing { tick_time }
 import ./view
 import ./walkthrough
 
