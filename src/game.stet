@@ -1,9 +1,11 @@
 // A run through the steps, or an attempt at one of them, against the clock.
-part proofs/game
+part game_terms, proofs/game
 
 import ./layout { Layout }
 import ./player { Move, Player }
-import ./records { Records, Run, Spot, beats, is_merge_of, loses_nothing }
+import ./records {
+  Records, Run, Spot, beats, is_merge_of, last_step, loses_nothing, steps_in_a_run,
+}
 import ./scene { Scene, is_in_open_door, shrinks_only_after_warning, stands_only_on_floor }
 import ./steps
 
@@ -47,7 +49,7 @@ pub type Game {
   } else {
     @doors.size == @step + (if @mode is :escaped { 1 } else { 0 })
       and @ticks == (if @step == 0 { 0 } else { @doors[@step - 1] }) + @trail.size
-      and (@mode is not :escaped or @step == 5)
+      and (@mode is not :escaped or @step == last_step)
   }
   claim if @mode is :title { not @is_practice and @step == 0 and @ticks == 0 }
 
@@ -57,36 +59,6 @@ pub type Game {
   // Only a tick or another game changes a record, and none is ever lost.
   claim every method except [tick, learn] { @records == old @records }
   claim every method { loses_nothing(old @records, @records) }
-
-// Whether the bars, the folders and the clock are all just as they were.
-pub spec fn is_undisturbed(before: Game, after: Game) -> Bool {
-  after.step == before.step
-    and after.is_practice == before.is_practice
-    and after.to_beat == before.to_beat
-    and after.ticks == before.ticks
-    and after.doors == before.doors
-    and after.skipped == before.skipped
-    and after.trail == before.trail
-    and after.scene.tracks == before.scene.tracks
-    and after.scene.work == before.scene.work
-    and after.scene.folders == before.scene.folders
-}
-
-// Whether this step has a record that's no slower than the gap between its doors.
-spec fn is_matched(records: Records, doors: [Size], step: Int) -> Bool {
-  records.steps[step] is some(best)
-    and best.size <= doors[step] - (if step == 0 { 0 } else { doors[step - 1] })
-}
-
-// Whether a run or an attempt is about to begin at this step, with nothing left over from another.
-pub spec fn is_fresh(game: Game, step: Int, is_practice: Bool) -> Bool {
-  game.step == step
-    and game.is_practice == is_practice
-    and game.ticks == 0
-    and game.skipped.is_empty()
-    and game.to_beat == game.records
-    and is_at_start_of_step(game)
-}
 
 pub fn Game.new(take records: Records = Records.new()) -> Game {
   claim result.mode is :title and result.records == records
@@ -101,9 +73,6 @@ fn fresh(take records: Records, mode: Mode, step: Size, is_practice: Bool) -> Ga
   scene = Scene.new(steps.all[step])
   Game { mode, is_practice, step: step, scene, to_beat: copy records, records }
 }
-
-// Whether the bars, the folders, the door and the cursor are all as the step lays them out.
-pub fn is_at_start_of_step(game: Game) -> Bool { game.scene == Scene.new(steps.all[game.step]) }
 
 pub fn Game.layout(self) -> read Layout { steps.all[@step] }
 
@@ -213,22 +182,6 @@ pub fn Game.roll_back(edit self) {
   }
 }
 
-pub spec fn is_skippable(game: Game) -> Bool {
-  game.mode is :paused and not game.is_practice and game.step < 5
-}
-
-// Whether `after` is paused at the start of the next step, with a skip in place of a door.
-pub spec fn is_skip(before: Game, after: Game) -> Bool {
-  after.step == before.step + 1
-    and is_at_start_of_step(after)
-    and after.trail.is_empty()
-    and after.mode is :paused
-    and not after.is_practice
-    and after.doors == before.doors + [before.ticks]
-    and after.skipped == before.skipped + [before.step]
-    and after.to_beat == before.to_beat
-}
-
 pub fn Game.can_skip(self) -> Bool {
   claim result == is_skippable(self)
 
@@ -292,7 +245,8 @@ pub fn Game.tick(edit self) {
 
   // No new best run has a step that's quicker than anyone has played it, as a skip could be.
   claim if @records.run != (old @records).run {
-    @records.run is some(run) and every step in 0..6 { is_matched(@records, run.doors, step) }
+    @records.run is some(run)
+      and every step in 0..steps_in_a_run { is_matched(@records, run.doors, step) }
   }
 
   // The trail is where the cursor really went.
@@ -324,34 +278,4 @@ pub fn Game.tick(edit self) {
     @trail.clear()
     @scene = Scene.new(@layout())
   }
-}
-
-// Whether the records are as they should be, after a tick that took `before` through its door, with
-// `cursor` in it.
-spec fn is_recorded(before: Game, after: Game, cursor: Player) -> Bool {
-  (was, now) = (before.records, after.records)
-  is_whole_run = not before.is_practice and before.step == 5 and before.skipped.is_empty()
-  takes_run = is_whole_run and (was.run is not some(best) or after.ticks < best.doors[5])
-  (if takes_run { now.run is some(run) and run.doors == after.doors } else { now.run == was.run })
-    and every step, record in was.steps {
-      if step == before.step and (record is not some(held) or before.trail.size + 1 < held.size) {
-        now.steps[step] is some(trail) and is_extended(before.trail, trail, cursor)
-      } else {
-        now.steps[step] == record
-      }
-    }
-}
-
-spec fn is_extended(before: [Spot], after: [Spot], cursor: Player) -> Bool {
-  after.size == before.size + 1
-    and after[..before.size] == before
-    and after[before.size].x == cursor.x
-    and after[before.size].y == cursor.y
-}
-
-// Returns the scene after one tick, for claims, which can't edit it.
-fn ticked(scene: Scene) -> Scene {
-  var after = copy scene
-  after.tick()
-  after
 }

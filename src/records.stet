@@ -1,4 +1,6 @@
 // The player's best run, and their best time for each step. Times are counted in ticks.
+part records_terms
+
 import bytes { Bytes }
 
 // This is part of the file's format, so another step would need a new version of it.
@@ -22,38 +24,6 @@ pub type Records { pub readonly run: Run?, pub readonly steps: List<Trail?> }
   claim every method { loses_nothing(old self, self) }
 
 pub Records is Bytes { is_saved = true }
-
-// Whether each of the records in `before` is matched or bettered in `after`.
-pub spec fn loses_nothing(before: Records, after: Records) -> Bool {
-  (before.run is not some(was) or (after.run is some(now) and now.doors[5] <= was.doors[5]))
-    and every step, record in before.steps {
-      record is not some(had) or (after.steps[step] is some(has) and has.size <= had.size)
-    }
-}
-
-// These two give the rule for which record stands, without calling the code.
-pub spec fn is_better_run(held: Run?, offered: Run?, kept: Run?) -> Bool {
-  if offered is some(new) and (held is not some(best) or new.doors[5] < best.doors[5]) {
-    kept == offered
-  } else {
-    kept == held
-  }
-}
-
-pub spec fn is_better_trail(held: Trail?, offered: Trail?, kept: Trail?) -> Bool {
-  if offered is some(new) and (held is not some(best) or new.size < best.size) {
-    kept == offered
-  } else {
-    kept == held
-  }
-}
-
-// Whether each record in `kept` is the better of the other two, or in a tie the one that was held.
-pub spec fn is_merge_of(held: Records, offered: Records, kept: Records) -> Bool {
-  is_better_run(held.run, offered.run, kept.run) and every step, record in held.steps {
-    is_better_trail(record, offered.steps[step], kept.steps[step])
-  }
-}
 
 pub fn Records.new() -> Records {
   claim result.run is none and every record in result.steps { record is none }
