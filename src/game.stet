@@ -198,10 +198,20 @@ pub fn Game.skip(edit self) {
 
   if not @can_skip() { return }
   @skipped.push(@step)
-  @doors.push(@ticks)
-  @step += 1
-  @trail.clear()
-  @scene = Scene.new(@layout())
+  begin_next_step(edit self)
+}
+
+// Leaves a run's step, once it has been finished or skipped. This is only part of a tick or a skip,
+// so it isn't a method, which would have to meet the claims on every method by itself.
+fn begin_next_step(edit game: Game) {
+  proved require not game.is_practice and game.mode is :playing | :paused and game.step < last_step
+  proved require game.skipped.has(game.step)
+    or is_matched(game.records, game.doors + [game.ticks], game.step)
+
+  game.doors.push(game.ticks)
+  game.step += 1
+  game.trail.clear()
+  game.scene = Scene.new(game.layout())
 }
 
 // Takes in the better times that another game has saved.
@@ -255,7 +265,6 @@ pub fn Game.tick(edit self) {
   }
 
   if @mode is not :playing { return }
-  is_last = @is_on_last_step()
   @ticks += 1
   @scene.tick()
   @trail.push(Spot { x: u8(@scene.player.x), y: u8(@scene.player.y) })
@@ -264,18 +273,13 @@ pub fn Game.tick(edit self) {
   @records.offer_step(@step, @trail)
   if @is_practice {
     @mode = :escaped
-    return
-  }
-
-  @doors.push(@ticks)
-  if is_last {
+  } else if @is_on_last_step() {
+    @doors.push(@ticks)
     @mode = :escaped
 
     // allow(slow-guard): it looks at six numbers, once in a run.
     if @skipped.is_empty() { @records.offer_run(Run { doors: @doors }) }
   } else {
-    @step += 1
-    @trail.clear()
-    @scene = Scene.new(@layout())
+    begin_next_step(edit self)
   }
 }
