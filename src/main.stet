@@ -6,6 +6,7 @@ import terminal
 import extra/term_ui as ui
 import ./game { Game }
 import ./keeper { Keeper, find_place }
+import ./keyboard
 import ./record_file
 import ./timing { format_time }
 import ./view
@@ -23,27 +24,14 @@ data App { game: Game, shows_ghost: Bool = true, keeper: Keeper }
 // How long the program has to finish after a signal such as SIGTERM.
 const time_to_stop = 5s
 
-// Esc, a capital P and a digit would be read as a terminal's reply, which swallows the keys that
-// follow. The game asks for no reply, and P and p do the same.
-type LowercaseP {}
-
-LowercaseP is ScreenIo {
-  forward size, palette, is_full_screen, hold, release, draw, write, wait_for_resize, suspend
-
-  fn read(self, max_bytes: Size) -> ScreenIo.read {
-    input = ScreenIo.read(max_bytes)
-    if input is :bytes(typed) { :bytes(typed.replace("P", "p")) } else { input }
-  }
-}
-
 // Takes over the terminal, runs the view until it ends, and then puts the terminal back.
 fn run_on_screen(edit app: App) -> ui.Ending {
   (ending, received) = terminal.full_screen(
     time_to_stop,
-    screen => with ScreenIo = screen.io(), ScreenIo = LowercaseP {} {
+    screen => with ScreenIo = screen.io(), ScreenIo = keyboard.LowercaseP {} {
       ui.run(
         edit app,
-        ui.Options { uses_mouse: false, uses_alt: false },
+        keyboard.options,
         (edit draft, edit provider) => with ui.View = edit provider {
           view.show(edit draft.game, edit draft.shows_ghost, edit draft.keeper)
         },

@@ -3,20 +3,15 @@ import extra/term_ui as ui
 import extra/tui { Key }
 import ./game { Game, is_at_start_of_step, is_skip, is_skippable, is_undisturbed }
 import ./keeper { Keeper }
+import ./keyboard
 import ./timing { tick_time }
 import ./window
 
 // This runs again after every key or timer, so it changes the state only inside a handler.
 pub fn show(edit game: Game, edit shows_ghost: Bool, edit keeper: Keeper) {
   ui.intercept_keys(event => {
-    key = match event {
-      :key(plain, :plain) => plain
-      // Esc and O could have begun an arrow, so they come as one event. O itself does nothing.
-      :key(:char('O'), :alt) => Key.escape
-      else => return false
-    }
-
-    if key is :char('g' | 'G') { shows_ghost = not shows_ghost } else { handle_key(edit game, key) }
+    key = keyboard.key_of(event) else return false
+    handle_key(edit game, edit shows_ghost, key)
     true
   })
 
@@ -38,7 +33,7 @@ fn tick(edit game: Game, edit keeper: Keeper) {
   if game.records != before { keeper.save(edit game) }
 }
 
-fn handle_key(edit game: Game, key: Key) {
+fn handle_key(edit game: Game, edit shows_ghost: Bool, key: Key) {
   // Only R, N in a pause, and a key that leaves the title, a pause or an ending, change a bar, a
   // folder or the clock.
   claim is_undisturbed(old game, game)
@@ -65,6 +60,9 @@ fn handle_key(edit game: Game, key: Key) {
       and if is_skippable(old game) { is_skip(old game, game) } else { game == old game }
   }
 
+  // **The ghost changes nothing,** and nor does hiding it.
+  claim if key is :char('g' | 'G') { game == old game } else { shows_ghost == old shows_ghost }
+
   claim game.records == (old game).records
 
   match if key is :char(letter) { Key.char(letter.lower_ascii()) } else { key } {
@@ -77,6 +75,7 @@ fn handle_key(edit game: Game, key: Key) {
     :char('p') | :escape => if game.mode is :paused { game.play() } else { game.pause() }
     :enter => game.play()
     :char(digit) if digit is '1'..='6' => game.practice(Int(digit) - Int('1'))
+    :char('g') => shows_ghost = not shows_ghost
     :char('t') => game.go_to_title()
     :char('q') => ui.quit()
     else => {}
