@@ -105,12 +105,11 @@ fn watch(step: Size, keys: [Move?]) {
 test "the screen keeps the rules through each walkthrough" {
   set_time_limit(120s)
   step = each(0..steps.all.size)
-  watch(step, pilot.step_keys(step) + List.filled<Move?>(40, none))
+  watch(step, pilot.step_keys(step) + pilot.idle(40))
 }
 
 test "the screen keeps the rules when several folders open together" {
-  var scene = Scene.new(steps.all[3])
-  watch(3, follow(edit scene, parse(walkthrough.accepting_every_offer)))
+  watch(3, pilot.keys_for(Scene.new(steps.all[3]), walkthrough.accepting_every_offer))
 }
 
 data Burst { key: Move, ticks: Pause }

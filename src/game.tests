@@ -2,7 +2,7 @@ import ./pilot
 
 fn Game.escape(edit self, after_ticks: Int) {
   @play()
-  pilot.replay(edit self, List.filled<Move?>(after_ticks, none) + pilot.game_keys())
+  pilot.replay(edit self, pilot.idle(after_ticks) + pilot.game_keys())
 }
 
 fn Game.step_records(self) -> List<Size> { @records.steps.filter_map(record => record?.size) }
@@ -24,7 +24,7 @@ test "each step's best comes from whichever run had it, and is kept from the mom
   var game = Game.new()
   for times in [[300, 300, 300, 300, 300, 300], [310, 280, 300, 300, 300, 320], [290]] {
     game.play()
-    for step, ticks in times { pilot.replay(edit game, pilot.keys_taking(step, ticks)) }
+    pilot.replay(edit game, pilot.run_keys(times))
   }
 
   expect game.step_records() == [290, 280, 300, 300, 300, 300]
@@ -35,11 +35,11 @@ test "a step's time includes a fall and a roll back, and leaves out a pause" {
   var game = Game.new()
   game.play()
   pilot.replay(edit game, pilot.keys_taking(0, 200) + [some(Move.right)])
-  pilot.replay(edit game, List.filled<Move?>(29, none))
+  pilot.replay(edit game, pilot.idle(29))
   expect game.trail.any(spot => spot.y == 21) and game.scene.player.x == 3
 
   game.pause()
-  pilot.replay(edit game, List.filled<Move?>(50, none))
+  pilot.replay(edit game, pilot.idle(50))
   game.roll_back()
   game.play()
   pilot.replay(edit game, pilot.keys_taking(1, 300))
@@ -47,7 +47,7 @@ test "a step's time includes a fall and a roll back, and leaves out a pause" {
 }
 
 fn Game.skip_after(edit self, ticks: Size) {
-  pilot.replay(edit self, List.filled<Move?>(ticks, none))
+  pilot.replay(edit self, pilot.idle(ticks))
   @pause()
   @skip()
   @play()

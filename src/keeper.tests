@@ -11,7 +11,7 @@ import server/scenarios {
 }
 import extra/tui
 import ./main
-import ./pilot
+import ./pilot { even_run, idle, run_keys }
 import ./player { Move }
 import ./records { Spot }
 import ./timing { tick_time }
@@ -54,12 +54,6 @@ fn quit(game: HostProcess) -> Text {
   copy (output.cut_text("\x1b[?1049l").1 else panic("the terminal wasn't put back"))
 }
 
-fn idle(ticks: Size) -> List<Move?> { List.filled<Move?>(ticks, none) }
-
-fn run_keys(times: [Size]) -> List<Move?> {
-  List.filled_by(times.size, step => pilot.keys_taking(step, times[step])).join([])
-}
-
 test "quitting before the first door prints no time and makes no file" with scenarios {
   run_as_written()
   scenarios.run(main.main, autostart: false, () => {
@@ -99,7 +93,7 @@ test "a run is raced against an earlier game's, which quitting prints" with scen
   run_as_written()
   scenarios.run(main.main, autostart: false, () => {
     first = launch()
-    play(first, "\r", run_keys([300, 300, 300, 300, 300, 300]))
+    play(first, "\r", run_keys(even_run))
     expect quit(first).contains("Best time: 2:06.00")
 
     second = launch()

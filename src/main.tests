@@ -71,7 +71,7 @@ test "the whole game can be won from the keyboard, and the time is printed" {
 test "Ctrl-C puts the terminal back, and prints the best run" {
   set_time_limit(120s)
   run_as_written()
-  end = type_run(List.filled_by(6, step => pilot.keys_taking(step, 300)).join([]))
+  end = type_run(pilot.run_keys(pilot.even_run))
   Stdin.after(end, "\x03")
   expect main() == 130 and Terminal.mode is :normal
   expect Stdout.out.cut_bytes("\x1b[?1049l").1 == "Best time: 2:06.00\n".bytes

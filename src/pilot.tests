@@ -1,4 +1,5 @@
-// Plays a scene from a route, which is a list of what a player would do.
+// Makes the keys that tests play: a list with the move, if any, that comes before each tick. Most
+// are worked out from a route, which is a list of what a player would do.
 import ./game { Game }
 import ./player { Move }
 import ./scene { Scene }
@@ -77,13 +78,49 @@ fn key_for(action: Action, scene: Scene, ticks: Int) -> Move? {
   }
 }
 
-// The key before each tick of the walkthrough of this step.
-pub fn step_keys(step: Size) -> List<Move?> {
-  var scene = Scene.new(steps.all[step])
-  follow(edit scene, parse(walkthrough.routes[step]))
+// The keys that follow this route from where the scene is now.
+pub fn keys_for(scene: Scene, route: Str) -> List<Move?> {
+  var rehearsal = copy scene
+  follow(edit rehearsal, parse(route))
 }
 
-pub fn game_keys() -> List<Move?> { List.filled_by(steps.all.size, step_keys).join([]) }
+// No key for this many ticks.
+pub fn idle(ticks: Size) -> List<Move?> { List.filled<Move?>(ticks, none) }
+
+// The walkthrough of this step.
+pub fn step_keys(step: Size) -> List<Move?> {
+  keys_for(Scene.new(steps.all[step]), walkthrough.routes[step])
+}
+
+// The walkthroughs that take a run to the start of this step.
+pub fn keys_before(step: Size) -> List<Move?> { List.filled_by(step, step_keys).join([]) }
+
+// The walkthroughs that take a run to the exit.
+pub fn game_keys() -> List<Move?> { keys_before(steps.all.size) }
+
+// The walkthrough of this step, after standing still for long enough that it takes this many ticks.
+pub fn keys_taking(step: Size, ticks: Size) -> List<Move?> {
+  keys = step_keys(step)
+  idle(ticks - keys.size) + keys
+}
+
+// A run whose steps take these times, from the step `first` on.
+pub fn run_keys(times: [Int], first: Size = 0) -> List<Move?> {
+  List.filled_by(times.size, at => keys_taking(first + at, times[at])).join([])
+}
+
+// The step times of a run that takes 2:06.00.
+pub const even_run: List<Int> = [300, 300, 300, 300, 300, 300]
+
+// A quick way through step 1, which takes 79 ticks. Each key comes just before its tick.
+pub fn quick_welcome() -> List<Move?> {
+  var keys = idle(79)
+  for tick in [1, 28, 50] { keys[tick - 1] = Move.right }
+  for tick in [24, 30, 40, 46, 52, 69] { keys[tick - 1] = Move.jump }
+  for tick in [27, 43, 49] { keys[tick - 1] = Move.stomp }
+  keys[44 - 1] = Move.left
+  keys
+}
 
 pub table letter_for(move: Move) -> Str {
   :left  => "a"
@@ -92,27 +129,10 @@ pub table letter_for(move: Move) -> Str {
   :stomp => "s"
 }
 
-// The walkthrough of this step, after standing still for long enough that it takes this many
-// ticks.
-pub fn keys_taking(step: Size, ticks: Size) -> List<Move?> {
-  keys = step_keys(step)
-  List.filled<Move?>(ticks - keys.size, none) + keys
-}
-
 // Presses each key, if there is one, and lets a tick pass, without drawing anything.
 pub fn replay(edit game: Game, keys: [Move?]) {
   for key in keys {
     if key is some(move) { game.press(move) }
     game.tick()
   }
-}
-
-// A quick way through step 1, which takes 79 ticks. Each key comes just before its tick.
-pub fn quick_welcome() -> List<Move?> {
-  var keys = List.filled<Move?>(79, none)
-  for tick in [1, 28, 50] { keys[tick - 1] = Move.right }
-  for tick in [24, 30, 40, 46, 52, 69] { keys[tick - 1] = Move.jump }
-  for tick in [27, 43, 49] { keys[tick - 1] = Move.stomp }
-  keys[44 - 1] = Move.left
-  keys
 }

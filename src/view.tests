@@ -5,7 +5,7 @@ import extra/tui { Frame, Style }
 import ./draw
 import ./game { Mode }
 import ./keeper { Place }
-import ./pilot
+import ./pilot { even_run }
 import ./player { Move }
 import ./records { Records, Run, Spot }
 import ./scene { Scene }
@@ -159,9 +159,11 @@ test "a screen of any size can be drawn" (columns: u8, rows: u8) {
 test "a sealed door is announced, until the step is rolled back" {
   var sitting = Sitting.new()
   sitting.game.play()
-  var scene = Scene.new(steps.all[4])
-  too_much = pilot.follow(edit scene, pilot.parse(walkthrough.finishing_every_dependency))
-  pilot.replay(edit sitting.game, List.filled_by(4, pilot.step_keys).join([]) + too_much)
+  pilot.replay(edit sitting.game, pilot.keys_before(4))
+  pilot.replay(
+    edit sitting.game,
+    pilot.keys_for(sitting.game.scene, walkthrough.finishing_every_dependency),
+  )
   expect sitting.screen().contains("the door is sealed")
   sitting.play("r")
   expect not sitting.screen().contains("the door is sealed")
@@ -190,18 +192,20 @@ fn Sitting.row(edit self, start: Str) -> Text {
   "{start}{rest.cut_text("│").0}".words().list().join(" ")
 }
 
-// Plays a run in which the steps take these times, and returns the split that each step showed.
-fn Sitting.run(edit self, times: [Size]) -> List<Text> {
-  var splits = List<Text>()
-  @play("\r")
-  for step, ticks in times {
-    keys = pilot.keys_taking(step, ticks)
-    split = @split()
-    pilot.replay(edit @game, keys[..ticks - 1])
-    expect @split() == split
+// Plays a run in which the steps take these times, and returns the split that each step showed,
+// which has to be the same at its start and just before its door.
+fn splits_in_run(edit sitting: Sitting, times: [Int]) -> List<Text> {
+  keys = pilot.run_keys(times)
+  var splits = List<Text>(), start = 0
+  sitting.play("\r")
+  for ticks in times {
+    (split, door) = (sitting.split(), start + ticks)
+    pilot.replay(edit sitting.game, keys[start..door - 1])
+    expect sitting.split() == split
 
-    pilot.replay(edit @game, keys[ticks - 1..])
+    pilot.replay(edit sitting.game, keys[door - 1..door])
     splits.push(split)
+    start = door
   }
 
   splits
@@ -212,11 +216,9 @@ fn Sitting.split(edit self) -> Text {
   border.words().filter(word => word.starts_with("+") or word.starts_with("-")).join(" ")
 }
 
-const even_run: List<Size> = [300, 300, 300, 300, 300, 300]
-
 test "a first run has no splits, and all of its times are records" {
   var sitting = Sitting.new()
-  expect sitting.run(even_run) == ["", "", "", "", "", ""] and sitting.split() == ""
+  expect splits_in_run(edit sitting, even_run) == ["", "", "", "", "", ""] and sitting.split() == ""
   expect sitting.row("1 Welcome") == "1 Welcome 0:21.00 New record"
   expect sitting.row("Time") == "Time 2:06.00 New record"
   expect sitting.screen().count("0:21.00  New record") == 6
@@ -224,8 +226,8 @@ test "a first run has no splits, and all of its times are records" {
 
 test "the border and the ending compare each door with the best run's" {
   var sitting = Sitting.new()
-  _ = sitting.run(even_run)
-  expect sitting.run([310, 280, 300, 300, 300, 320])
+  _ = splits_in_run(edit sitting, even_run)
+  expect splits_in_run(edit sitting, [310, 280, 300, 300, 300, 320])
     == ["", "+0:00.70", "-0:00.70", "-0:00.70", "-0:00.70", "-0:00.70"]
   expect sitting.row("1 Welcome") == "1 Welcome 0:21.70 +0:00.70"
   expect sitting.row("2 Detecting") == "2 Detecting hardware 0:19.60 -0:00.70 New record"
@@ -237,15 +239,15 @@ test "the border and the ending compare each door with the best run's" {
 
 test "a tie isn't a record, and a new best run is compared with the one that it beat" {
   var sitting = Sitting.new()
-  _ = sitting.run(even_run)
-  expect sitting.run(even_run)[1..].all(split => split == "+0:00.00")
+  _ = splits_in_run(edit sitting, even_run)
+  expect splits_in_run(edit sitting, even_run)[1..].all(split => split == "+0:00.00")
   expect not sitting.screen().contains("New record")
 
-  _ = sitting.run([300, 300, 300, 300, 300, 299])
+  _ = splits_in_run(edit sitting, [300, 300, 300, 300, 300, 299])
   expect sitting.row("6 Almost") == "6 Almost finished 0:20.93 -0:00.07 New record"
   expect sitting.row("Time") == "Time 2:05.93 New record" and sitting.split() == "-0:00.07"
 
-  _ = sitting.run(even_run)
+  _ = splits_in_run(edit sitting, even_run)
   expect sitting.split() == "+0:00.07"
 }
 
@@ -338,9 +340,8 @@ test "practicing every step gives a sum, but never a best run" {
 }
 
 test "a better last step in practice leaves the best run alone, and has no split" {
-  var sitting = Sitting.new()
-  _ = sitting.run(even_run)
-  sitting.play("t6")
+  var sitting = sitting_with_best_run()
+  sitting.play("6")
   pilot.replay(edit sitting.game, pilot.keys_taking(5, 280))
   expect sitting.split() == ""
 
@@ -439,9 +440,7 @@ test "the ghost is where the cursor was at that tick, if that's blank, and chang
   keys = pilot.step_keys(step)
   var haunted = Sitting.new(), places = List<(Int, Int)>()
   haunted.play("\r")
-  for before in 0..step {
-    pilot.replay(edit haunted.game, pilot.keys_taking(before, 400))
-  }
+  pilot.replay(edit haunted.game, pilot.run_keys(List.filled(step, 400)))
 
   // This one plays the same step with no record for it.
   var alone = Sitting { ..Sitting.new("other"), game: haunted.game }
@@ -562,7 +561,7 @@ test "every dialog fits inside the field, even with times of over an hour" {
   expect sitting.is_boxed()
 
   sitting.play("p")
-  pilot.replay(edit sitting.game, List.filled_by(4, pilot.step_keys).join([]))
+  pilot.replay(edit sitting.game, pilot.keys_before(4))
   expect sitting.top_border().contains(" Resolving dependencies ─")
     and sitting.top_border().contains("P: help")
   expect sitting.split().starts_with("-419:")
@@ -583,23 +582,15 @@ const skip_button = "[ N: Skip this step ]"
 fn sitting_with_best_run() -> Sitting {
   var sitting = Sitting.new()
   sitting.play("\r")
-  for step, ticks in even_run {
-    pilot.replay(edit sitting.game, pilot.keys_taking(step, ticks))
-  }
-
+  pilot.replay(edit sitting.game, pilot.run_keys(even_run))
   sitting.play("t")
   sitting
-}
-
-// Lets this many ticks pass, without drawing them.
-fn Sitting.stand(edit self, ticks: Size) {
-  pilot.replay(edit @game, List.filled<Move?>(ticks, none))
 }
 
 // Starts a run, and pauses it at 0:21.70.
 fn Sitting.get_stuck(edit self) {
   @play("\r")
-  @stand(310)
+  pilot.replay(edit @game, pilot.idle(310))
   @play("p")
 }
 
@@ -626,7 +617,7 @@ test "N skips a step from the pause, and the clock carries on from where it was"
 test "the cursor's run doesn't carry over a skip, and R goes back to the new step" {
   var sitting = sitting_with_best_run()
   sitting.play("\r")
-  sitting.stand(305)
+  pilot.replay(edit sitting.game, pilot.idle(305))
   sitting.play("\x1b[C", 5)
   expect sitting.place_of('▮') == (8, 19)
 
@@ -642,10 +633,12 @@ test "the cursor's run doesn't carry over a skip, and R goes back to the new ste
 }
 
 test "a sealed door doesn't stop a skip" {
-  var sitting = Sitting.new(), scene = Scene.new(steps.all[4])
+  var sitting = Sitting.new()
   sitting.play("\rpnnnnp")
-  too_much = pilot.follow(edit scene, pilot.parse(walkthrough.finishing_every_dependency))
-  pilot.replay(edit sitting.game, too_much)
+  pilot.replay(
+    edit sitting.game,
+    pilot.keys_for(sitting.game.scene, walkthrough.finishing_every_dependency),
+  )
   sitting.play("p")
   expect sitting.screen().contains("the door is sealed") and sitting.screen().contains(skip_button)
 
@@ -654,10 +647,12 @@ test "a sealed door doesn't stop a skip" {
 }
 
 test "a dead end is announced in a run or practice, paused or not, until it's left behind" {
-  var sitting = sitting_with_best_run(), scene = Scene.new(steps.all[4])
+  var sitting = sitting_with_best_run()
   sitting.play(each("\rpnnnnp", "5"))
-  too_much = pilot.follow(edit scene, pilot.parse(walkthrough.finishing_docs_and_samples))
-  pilot.replay(edit sitting.game, too_much)
+  pilot.replay(
+    edit sitting.game,
+    pilot.keys_for(sitting.game.scene, walkthrough.finishing_docs_and_samples),
+  )
   for key in ["", "p"] {
     sitting.play(key, 5)
     expect sitting.screen().contains("Too much is finished to get out. Press R to roll back.")
@@ -743,9 +738,7 @@ test "the ending says which step was skipped, and Enter starts afresh" {
   var sitting = sitting_with_best_run()
   sitting.get_stuck()
   sitting.play("Np")
-  for step in 1..6 {
-    pilot.replay(edit sitting.game, pilot.keys_taking(step, 300))
-  }
+  pilot.replay(edit sitting.game, pilot.run_keys(even_run[1..], first: 1))
 
   for step, layout in steps.all {
     name = "{step + 1} {layout.title}"
@@ -778,11 +771,9 @@ test "the ending doesn't call a run with a skip the best, though it's quicker or
 test "a skip isn't marked as a record when another game has just set the same time" {
   var sitting = Sitting.new()
   sitting.play("\r")
-  sitting.stand(300)
+  pilot.replay(edit sitting.game, pilot.idle(300))
   sitting.play("pnp")
-  for step in 1..6 {
-    pilot.replay(edit sitting.game, pilot.keys_taking(step, 300))
-  }
+  pilot.replay(edit sitting.game, pilot.run_keys(even_run[1..], first: 1))
 
   sitting.game.learn(sitting_with_best_run().game.records)
   expect sitting.row("1 Welcome") == "1 Welcome Skipped"

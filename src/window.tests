@@ -253,11 +253,8 @@ data Reading { length: Int, is_lit: Bool }
 fn Watcher.new(step: Size, size: (Int, Int) = (80, 24)) -> Watcher {
   var game = Game.new()
   game.play()
-  keys = List.filled_by(step, pilot.step_keys).join([])
-  for key in keys {
-    if key is some(move) { game.press(move) }
-    game.tick()
-  }
+  keys = pilot.keys_before(step)
+  pilot.replay(edit game, keys)
 
   (keeper, _) = Keeper.open(Place { folder: "data", file: "data/records" })
   var watcher = Watcher { game, session: ui.Session.new(size), keeper, ticks: keys.size }
@@ -316,6 +313,8 @@ fn Watcher.play(edit self, keys: [Move?]) {
   }
 }
 
+fn Watcher.follow(edit self, route: Str) { @play(pilot.keys_for(@game.scene, route)) }
+
 fn Watcher.roll_back(edit self) {
   @session.send_keys("r")
   @history.clear()
@@ -335,11 +334,6 @@ fn Watcher.skip(edit self) {
   }
 }
 
-fn keys_for(step: Size, route: Str) -> List<Move?> {
-  var scene = Scene.new(steps.all[step])
-  pilot.follow(edit scene, pilot.parse(route))
-}
-
 test "the window keeps the rules through each walkthrough" {
   set_time_limit(120s)
   step = each(0..steps.all.size)
@@ -351,25 +345,25 @@ test "the window keeps the rules through each walkthrough" {
 test "the window keeps the rules on a large terminal, when several folders open together" {
   set_time_limit(120s)
   var watcher = Watcher.new(3, size: (91, 29))
-  watcher.play(keys_for(3, walkthrough.accepting_every_offer))
+  watcher.follow(walkthrough.accepting_every_offer)
   expect watcher.game.step == 4
 }
 
 test "a bar blinks for a folder, though another is already at work on it" {
   set_time_limit(120s)
   var watcher = Watcher.new(3)
-  watcher.play(keys_for(3, walkthrough.dropping_from_the_survey))
+  watcher.follow(walkthrough.dropping_from_the_survey)
   expect watcher.game.scene.folders[2].ticks_warned == 7
   expect watcher.game.scene.folders[4].ticks_warned == 16
 
-  watcher.play(List.filled<Move?>(10, none))
+  watcher.play(pilot.idle(10))
   top_bar = watcher.history.last_items(18).map(past => if past[0].is_lit { "#" } else { "." })
   expect top_bar.join("").contains("...###...###")
 }
 
 test "a task that's far below the cursor shows that a stomp would fill it" {
   var watcher = Watcher.new(1)
-  watcher.play(keys_for(1, "to 16, jump, to 22"))
+  watcher.follow("to 16, jump, to 22")
   expect watcher.game.scene.player.y == 15
   before = watcher.look().text(22, 20, 17)
 
@@ -380,7 +374,7 @@ test "a task that's far below the cursor shows that a stomp would fill it" {
 
 test "a task that a stomp would drop through isn't marked for one" {
   var watcher = Watcher.new(4)
-  watcher.play(keys_for(4, "to 20, to 12, stop, wait 4, jump, wait 4"))
+  watcher.follow("to 20, to 12, stop, wait 4, jump, wait 4")
   expect watcher.game.scene.player.y == 15 and watcher.look().text(5, 18, 12) == "left-pad 0/1"
   mark = watcher.look().glyph(3, 18)
 
@@ -394,22 +388,17 @@ test "the door's sign and the notice follow the bars, and a sealed step can be w
   var watcher = Watcher.new(4)
   expect watcher.look().text(62, 7, 6) == "║SHUT║"
 
-  watcher.play(keys_for(4, "to 20, stop, wait 45"))
+  watcher.follow("to 20, stop, wait 45")
   expect watcher.look().text(62, 7, 6) == "║NEXT║"
 
   watcher.roll_back()
-  watcher.play(keys_for(4, walkthrough.finishing_every_dependency))
+  watcher.follow(walkthrough.finishing_every_dependency)
   expect watcher.look().text(62, 7, 6) == "║SHUT║"
   expect watcher.look().line(field_rows).contains("the door is sealed")
 
   watcher.roll_back()
   watcher.play(pilot.step_keys(4))
   expect watcher.game.step == 5
-}
-
-fn Watcher.follow(edit self, route: Str) {
-  var scene = copy @game.scene
-  @play(pilot.follow(edit scene, pilot.parse(route)))
 }
 
 // Whether step 5's top bar has this count, and the bottom border has this message.
@@ -424,7 +413,7 @@ test "step 5 says to roll back once docs and samples are finished, until the doo
   hint = steps.all[4].hint
 
   // A stomp finishes its task a tick before the cursor stands on it.
-  keys = keys_for(4, walkthrough.finishing_docs_and_samples)
+  keys = pilot.keys_for(watcher.game.scene, walkthrough.finishing_docs_and_samples)
   watcher.play(keys[..keys.size - 2])
   expect watcher.sees("8/27", hint)
 
@@ -485,7 +474,7 @@ test "however step 5 is played, it says to roll back just when no play can finis
 test "a warning doesn't carry over a skip" {
   set_time_limit(120s)
   var watcher = Watcher.new(2)
-  watcher.play(List.filled<Move?>(300, none))
+  watcher.play(pilot.idle(300))
   for key in pilot.step_keys(2) {
     watcher.play([key])
     if watcher.history.last_items(1)[0].any(bar => bar.is_lit) { break }
@@ -493,7 +482,7 @@ test "a warning doesn't carry over a skip" {
 
   expect watcher.game.step == 2 and watcher.game.scene.folders[0].is_warning()
   watcher.skip()
-  watcher.play(List.filled<Move?>(40, none))
+  watcher.play(pilot.idle(40))
   sight = watcher.look()
   expect watcher.game.layout().folders.count(icon => sight.text(icon.x, icon.y, 3) == "[+]") == 5
   expect watcher.history.size == 41 and watcher.history.all(bars => bars == watcher.history[0])
@@ -511,7 +500,7 @@ test "the window keeps the rules when a player strays" (choice: u8, progress: u8
   watcher.play(pilot.step_keys(step).first_items(progress))
   for slip in slips {
     match slip {
-      :press(move, ticks) => watcher.play([some(move)] + List.filled<Move?>(ticks, none))
+      :press(move, ticks) => watcher.play([some(move)] + pilot.idle(ticks))
       :roll_back => watcher.roll_back()
       :skip => watcher.skip()
     }
