@@ -10,10 +10,10 @@ import server/scenarios {
   start_command, write_file,
 }
 import extra/tui
+import ./made_up { records_of }
 import ./main
 import ./pilot { even_run, idle, run_keys }
 import ./player { Move }
-import ./records { Spot }
 import ./timing { tick_time }
 
 fn screen(game: HostProcess) -> Text {
@@ -187,10 +187,8 @@ test "play goes on after a failed save, and quitting tries again" with scenarios
   })
 }
 
-// Saves a time for one step as another game would, and returns all that the file then holds.
-fn save_step(step: Size, ticks: Size) -> Records {
-  var records = Records.new()
-  records.offer_step(step, List.filled(ticks, Spot { x: 3, y: 19 }))
+// Returns all that the file then holds.
+fn save_as_another_game(records: Records) -> Records {
   main_host().run_function(() => {
     record_file.save("saves", "saves/records", records) catch e { panic("{e}") }
   })
@@ -202,7 +200,7 @@ test "a kill in a save leaves the old record or the new, and SIGTERM lets it fin
   run_as_written()
   (signal, delay) = (each(SignalKind.kill, SignalKind.term), 100ms * each(0..12))
   scenarios.run(main.main, autostart: false, () => {
-    _ = save_step(0, 80)
+    _ = save_as_another_game(records_of([(0, 80)]))
     game = launch()
     set_disk_fault(:slow(100ms))
     play(game, "1", pilot.quick_welcome())
@@ -212,7 +210,7 @@ test "a kill in a save leaves the old record or the new, and SIGTERM lets it fin
     set_disk_fault(:ok)
 
     // Nothing that it left behind gets in the way of the next save.
-    best = save_step(1, 300).step_ticks(0)
+    best = save_as_another_game(records_of([(1, 300)])).step_ticks(0)
     expect best == 79 or (signal is :kill and best == 80)
   })
 }
@@ -239,7 +237,7 @@ const kept_file = "/home/me/kept"
 
 // Writes a file whose only record is step 1 in 0:21.00.
 fn write_good_file(path: Str) {
-  _ = save_step(0, 300)
+  _ = save_as_another_game(records_of([(0, 300)]))
   write_file(path, read_file_bytes("saves/records") else panic("nothing was saved"))
   remove_file("saves/records")
 }

@@ -2,19 +2,10 @@ import codec
 import sim
 import system { FakeDisk }
 import tasks
-import ./records { Run, Spot }
+import ./made_up { records_of }
+import ./records { Run }
 
 with Fs, Disk, FileInfo, FileControl = FakeDisk.new()
-
-// Records of these steps and times, with ghosts that stay in this column.
-fn records_of(times: [(Size, Size)], x: u8 = 0) -> Records {
-  var records = Records.new()
-  for (step, ticks) in times {
-    records.offer_step(step, List.filled(ticks, Spot { x, y: 19 }))
-  }
-
-  records
-}
 
 test "a missing file has no records, and the first save makes it and its folders" {
   expect load("a/b/records") == Records.new() and Fs.files.is_empty() and not Fs.is_folder("a")

@@ -5,9 +5,10 @@ import extra/tui { Frame, Style }
 import ./draw
 import ./game { Mode }
 import ./keeper { Place }
+import ./made_up { records_of }
 import ./pilot { even_run }
 import ./player { Move }
-import ./records { Records, Run, Spot }
+import ./records { Run }
 import ./scene { Scene }
 import ./steps
 import ./walkthrough
@@ -277,9 +278,7 @@ test "with no records, the title has no times and only step 1 is open" {
 }
 
 test "a step with a time of its own can be practiced, though the one before it has none" {
-  var records = Records.new()
-  records.offer_step(2, List.filled(300, Spot { x: 3, y: 19 }))
-  var sitting = Sitting { ..Sitting.new(), game: Game.new(records) }
+  var sitting = Sitting { ..Sitting.new(), game: Game.new(records_of([(2, 300)])) }
   expect sitting.steps() == ["open", "locked", "0:21.00", "open", "locked", "locked"]
 
   number = each(1..=6)
@@ -547,11 +546,7 @@ test "a file that goes bad during a game is left alone, and so is one that was b
 
 test "every dialog fits inside the field, even with times of over an hour" {
   set_time_limit(120s)
-  var records = Records.new()
-  for step in 0..6 {
-    records.offer_step(step, List.filled(90_000, Spot { x: 3, y: 19 }))
-  }
-
+  var records = records_of(List.filled_by<(Size, Size)>(6, step => (step, 90_000)))
   records.offer_run(Run { doors: List.filled_by(6, step => 90_000 * (step + 1)) })
 
   var sitting = Sitting { ..Sitting.new(), game: Game.new(records) }
