@@ -4,42 +4,15 @@ import system { FakeDisk }
 import extra/tui { Frame, Style }
 import ./draw
 import ./game { Mode }
-import ./keeper { Place }
 import ./made_up { records_of }
 import ./pilot { even_run }
-import ./player { Move }
 import ./records { Run }
 import ./scene { Scene }
+import ./sitting { Sitting }
 import ./steps
 import ./walkthrough
 
 with Fs, Disk, FileInfo, FileControl = FakeDisk.new()
-
-type Sitting { game: Game, session: ui.Session, shows_ghost: Bool = true, keeper: Keeper }
-
-// Starts the game on the records in this folder.
-fn Sitting.new(folder: Path = "data") -> Sitting {
-  (keeper, records) = Keeper.open(Place { folder, file: "{folder}/records" })
-  Sitting { game: Game.new(records), session: ui.Session.new((80, 24)), keeper }
-}
-
-fn Sitting.frame(edit self) -> Frame {
-  @session.render((edit provider) => with ui.View = edit provider {
-    show(edit @game, edit @shows_ghost, edit @keeper)
-  })
-}
-
-fn Sitting.screen(edit self) -> Text { @frame().text() }
-
-// Types the keys, and then lets this many ticks pass.
-fn Sitting.play(edit self, keys: Str, ticks: Int = 0) {
-  @session.send_keys(keys)
-  _ = @screen()
-  for _ in 0..ticks {
-    @session.advance(tick_time)
-    _ = @screen()
-  }
-}
 
 // Returns where the cursor is, one tick after these keys begin a run.
 fn place_after(keys: Str) -> (Int, Int) {
@@ -183,16 +156,6 @@ test "the ending shows the time, and the best time if that was quicker" {
   expect not sitting.screen().contains("P: help")
 }
 
-fn Sitting.top_border(edit self) -> Text { @screen().lines()[0] }
-
-// Returns the words of the first line on the screen that has this text, from there to its box's
-// edge.
-fn Sitting.row(edit self, start: Str) -> Text {
-  screen = @screen()
-  (_, some(rest)) = screen.cut_text("  {start}") else panic("there's no {start} in {screen}")
-  "{start}{rest.cut_text("│").0}".words().list().join(" ")
-}
-
 // Plays a run in which the steps take these times, and returns the split that each step showed,
 // which has to be the same at its start and just before its door.
 fn splits_in_run(edit sitting: Sitting, times: [Int]) -> List<Text> {
@@ -210,11 +173,6 @@ fn splits_in_run(edit sitting: Sitting, times: [Int]) -> List<Text> {
   }
 
   splits
-}
-
-fn Sitting.split(edit self) -> Text {
-  border = @top_border()
-  border.words().filter(word => word.starts_with("+") or word.starts_with("-")).join(" ")
 }
 
 test "a first run has no splits, and all of its times are records" {
@@ -250,21 +208,6 @@ test "a tie isn't a record, and a new best run is compared with the one that it 
 
   _ = splits_in_run(edit sitting, even_run)
   expect sitting.split() == "+0:00.07"
-}
-
-// Types each key, if there is one, and lets a tick pass.
-fn Sitting.follow(edit self, keys: [Move?]) {
-  for key in keys {
-    @play(if key is some(move) { pilot.letter_for(move) } else { "" }, 1)
-  }
-}
-
-// Returns what the title says of each step.
-fn Sitting.steps(edit self) -> List<Text> {
-  List.filled_by(6, step => {
-    name = "{step + 1} {steps.all[step].title}"
-    copy (@row(name)[name.size..].words().first() else panic("nothing follows {name}"))
-  })
 }
 
 test "with no records, the title has no times and only step 1 is open" {
@@ -339,23 +282,13 @@ test "practicing every step gives a sum, but never a best run" {
 }
 
 test "a better last step in practice leaves the best run alone, and has no split" {
-  var sitting = sitting_with_best_run()
+  var sitting = Sitting.with_best_run()
   sitting.play("6")
   pilot.replay(edit sitting.game, pilot.keys_taking(5, 280))
   expect sitting.split() == ""
 
   sitting.play("t")
   expect sitting.row("Best run") == "Best run 2:06.00 Sum of bests 2:04.60"
-}
-
-// Returns the column and row of the field that this glyph is in, if it's anywhere.
-fn Sitting.place_of(edit self, glyph: Char) -> (Int, Int)? {
-  screen = @screen()
-  for row, line in screen.lines() {
-    if line.char_list().find(glyph) is some(column) { return (column - 1, row - 1) }
-  }
-
-  none
 }
 
 // At the title, with a record for step 1.
@@ -478,12 +411,6 @@ fn is_in_caption(scene: Scene, at: (Int, Int)) -> Bool {
   frame.text().lines()[at.1].char_list()[at.0] == ' '
 }
 
-// Plays these keys, and lets the view see only the last tick, which is the one that saves.
-fn Sitting.finish(edit self, keys: [Move?]) {
-  pilot.replay(edit @game, keys[..keys.size - 1])
-  @follow(keys[keys.size - 1..])
-}
-
 test "a record is in the file as soon as its door is reached, though the run goes on" {
   run_as_written()
   var first = Sitting.new()
@@ -565,22 +492,7 @@ test "every dialog fits inside the field, even with times of over an hour" {
   expect sitting.is_boxed() and sitting.screen().count("New record") == 7
 }
 
-// Whether the corners of both the window and a dialog are on the screen.
-fn Sitting.is_boxed(edit self) -> Bool {
-  screen = @screen()
-  ["┌", "┐", "└", "┘"].all(corner => screen.count(corner) == 2)
-}
-
 const skip_button = "[ N: Skip this step ]"
-
-// At the title, with a best run in which every step took 300 ticks.
-fn sitting_with_best_run() -> Sitting {
-  var sitting = Sitting.new()
-  sitting.play("\r")
-  pilot.replay(edit sitting.game, pilot.run_keys(even_run))
-  sitting.play("t")
-  sitting
-}
 
 // Starts a run, and pauses it at 0:21.70.
 fn Sitting.get_stuck(edit self) {
@@ -589,13 +501,8 @@ fn Sitting.get_stuck(edit self) {
   @play("p")
 }
 
-fn Sitting.clock(edit self) -> Text {
-  words = @top_border().words().map(word => "{word}")
-  words[words.size - 2]
-}
-
 test "N skips a step from the pause, and the clock carries on from where it was" {
-  var sitting = sitting_with_best_run()
+  var sitting = Sitting.with_best_run()
   sitting.get_stuck()
   expect sitting.screen().contains(skip_button) and sitting.is_boxed()
 
@@ -610,7 +517,7 @@ test "N skips a step from the pause, and the clock carries on from where it was"
 }
 
 test "the cursor's run doesn't carry over a skip, and R goes back to the new step" {
-  var sitting = sitting_with_best_run()
+  var sitting = Sitting.with_best_run()
   sitting.play("\r")
   pilot.replay(edit sitting.game, pilot.idle(305))
   sitting.play("\x1b[C", 5)
@@ -642,7 +549,7 @@ test "a sealed door doesn't stop a skip" {
 }
 
 test "a dead end is announced in a run or practice, paused or not, until it's left behind" {
-  var sitting = sitting_with_best_run()
+  var sitting = Sitting.with_best_run()
   sitting.play(each("\rpnnnnp", "5"))
   pilot.replay(
     edit sitting.game,
@@ -658,7 +565,7 @@ test "a dead end is announced in a run or practice, paused or not, until it's le
 }
 
 test "skips go as far as step 6" {
-  var sitting = sitting_with_best_run()
+  var sitting = Sitting.with_best_run()
   sitting.get_stuck()
   for number in 2..=6 {
     expect sitting.screen().contains(skip_button)
@@ -677,7 +584,7 @@ fn Sitting.expect_no_skip(edit self) {
 }
 
 test "N does nothing at the title, during play, in practice or at an ending, and isn't offered" {
-  var sitting = sitting_with_best_run()
+  var sitting = Sitting.with_best_run()
   sitting.expect_no_skip()
 
   sitting.play("1", 5)
@@ -697,7 +604,7 @@ test "N does nothing at the title, during play, in practice or at an ending, and
 }
 
 test "after a skip, the new step's ghost sets off when play resumes" {
-  var sitting = sitting_with_best_run()
+  var sitting = Sitting.with_best_run()
   sitting.play("2")
   pilot.replay(edit sitting.game, pilot.step_keys(1))
   sitting.play("t")
@@ -708,7 +615,7 @@ test "after a skip, the new step's ghost sets off when play resumes" {
 }
 
 test "the step after a skip is timed from its own start, and can set its record" {
-  var sitting = sitting_with_best_run()
+  var sitting = Sitting.with_best_run()
   sitting.get_stuck()
   sitting.play("Np")
   pilot.replay(edit sitting.game, pilot.keys_taking(1, 280))
@@ -730,7 +637,7 @@ test "a skip opens no step for practice, but finishing a later one does" {
 }
 
 test "the ending says which step was skipped, and Enter starts afresh" {
-  var sitting = sitting_with_best_run()
+  var sitting = Sitting.with_best_run()
   sitting.get_stuck()
   sitting.play("Np")
   pilot.replay(edit sitting.game, pilot.run_keys(even_run[1..], first: 1))
@@ -752,7 +659,7 @@ test "the ending says which step was skipped, and Enter starts afresh" {
 
 test "the ending doesn't call a run with a skip the best, though it's quicker or the first" {
   has_best = each(false, true)
-  var sitting = if has_best { sitting_with_best_run() } else { Sitting.new() }
+  var sitting = if has_best { Sitting.with_best_run() } else { Sitting.new() }
   sitting.play("\rpnnnnnp")
   pilot.replay(edit sitting.game, pilot.keys_taking(5, 280))
   screen = sitting.screen()
@@ -770,7 +677,7 @@ test "a skip isn't marked as a record when another game has just set the same ti
   sitting.play("pnp")
   pilot.replay(edit sitting.game, pilot.run_keys(even_run[1..], first: 1))
 
-  sitting.game.learn(sitting_with_best_run().game.records)
+  sitting.game.learn(Sitting.with_best_run().game.records)
   expect sitting.row("1 Welcome") == "1 Welcome Skipped"
   expect sitting.row("Time") == "Time 2:06.00" and sitting.row("Best") == "Best 2:06.00"
 }

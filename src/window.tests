@@ -1,17 +1,14 @@
 // Plays from the keyboard, and checks the rules against the whole window after every tick. What it
 // expects comes from the step's layout and each task's counts, by sums and divisions of its own.
 import system { FakeDisk }
-import extra/term_ui as ui
 import extra/tui { Color }
-import ./keeper { Keeper, Place }
 import ./layout { Bar, Door, Layout, Track }
 import ./pilot
 import ./player { Move, Player }
 import ./scene { Scene }
 import ./search { Search }
 import ./sight { Sight }
-import ./timing { tick_time }
-import ./view
+import ./sitting { Sitting }
 import ./walkthrough
 
 with Fs, Disk, FileInfo, FileControl = FakeDisk.new()
@@ -238,10 +235,7 @@ fn check_top_border(sight: Sight, game: Game, ticks: Int) {
 
 // A player at a terminal, who checks the window after every tick.
 type Watcher {
-  game: Game,
-  session: ui.Session,
-  shows_ghost: Bool = true,
-  keeper: Keeper,
+  sitting: Sitting,
   ticks: Int = 0,
   // For each tick since the step began or was rolled back, a reading of each bar.
   history: List<List<Reading>> = [],
@@ -251,37 +245,35 @@ data Reading { length: Int, is_lit: Bool }
 
 // Starts a run, and follows the walkthroughs up to this step without looking.
 fn Watcher.new(step: Size, size: (Int, Int) = (80, 24)) -> Watcher {
-  var game = Game.new()
-  game.play()
+  var sitting = Sitting.new()
+  sitting.session.resize(size)
+  sitting.play("\r")
   keys = pilot.keys_before(step)
-  pilot.replay(edit game, keys)
+  pilot.replay(edit sitting.game, keys)
 
-  (keeper, _) = Keeper.open(Place { folder: "data", file: "data/records" })
-  var watcher = Watcher { game, session: ui.Session.new(size), keeper, ticks: keys.size }
+  var watcher = Watcher { sitting, ticks: keys.size }
   watcher.check()
   watcher
 }
 
-fn Watcher.look(edit self) -> Sight {
-  Sight.new(@session.render((edit provider) => with ui.View = edit provider {
-    view.show(edit @game, edit @shows_ghost, edit @keeper)
-  }))
-}
+fn Watcher.game(self) -> read Game { @sitting.game }
+
+fn Watcher.look(edit self) -> Sight { @sitting.look() }
 
 fn Watcher.check(edit self) {
   sight = @look()
-  check_top_border(sight, @game, @ticks)
-  if @game.mode is :escaped { return }
+  check_top_border(sight, @game(), @ticks)
+  if @game().mode is :escaped { return }
 
-  (scene, plans) = (@game.scene, plans_of(@game.layout().root))
+  (scene, plans) = (@game().scene, plans_of(@game().layout().root))
   for plan in plans { check_bar(sight, scene, plan) }
   check_floors(sight, scene, plans)
   check_colors(sight, scene, plans)
-  check_preview(sight, @game, plans)
-  check_door(sight, @game, plans)
-  check_bottom_border(sight, @game, plans)
+  check_preview(sight, @game(), plans)
+  check_door(sight, @game(), plans)
+  check_bottom_border(sight, @game(), plans)
   check_folders(sight, scene)
-  if @history.is_empty() { check_start(scene, @game.layout()) }
+  if @history.is_empty() { check_start(scene, @game().layout()) }
 
   // A bar that shrinks was lit a second ago, and has been for at least half of the time since.
   readings = plans.map(plan => Reading { length: plan.length(scene), is_lit: is_lit(sight, plan) })
@@ -298,37 +290,30 @@ fn Watcher.check(edit self) {
 // Types each key, if there is one, and lets a tick pass. It stops at the exit.
 fn Watcher.play(edit self, keys: [Move?]) {
   for key in keys {
-    if @game.mode is :escaped { return }
-    step = @game.step
-    if key is some(move) {
-      @session.send_keys(pilot.letter_for(move))
-      _ = @look()
-    }
-
-    @session.advance(tick_time)
+    if @game().mode is :escaped { return }
+    step = @game().step
+    @sitting.follow([key])
     @ticks += 1
-    _ = @look()
-    if @game.step != step { @history.clear() }
+    if @game().step != step { @history.clear() }
     @check()
   }
 }
 
-fn Watcher.follow(edit self, route: Str) { @play(pilot.keys_for(@game.scene, route)) }
+fn Watcher.follow(edit self, route: Str) { @play(pilot.keys_for(@game().scene, route)) }
 
 fn Watcher.roll_back(edit self) {
-  @session.send_keys("r")
+  @sitting.play("r")
   @history.clear()
   @check()
 }
 
 // Pauses, presses N and resumes.
 fn Watcher.skip(edit self) {
-  if @game.mode is :escaped { return }
-  step = @game.step
-  @session.send_keys("pNp")
-  _ = @look()
-  expect @game.step == min(step + 1, 5)
-  if @game.step != step {
+  if @game().mode is :escaped { return }
+  step = @game().step
+  @sitting.play("pNp")
+  expect @game().step == min(step + 1, 5)
+  if @game().step != step {
     @history.clear()
     @check()
   }
@@ -339,22 +324,22 @@ test "the window keeps the rules through each walkthrough" {
   step = each(0..steps.all.size)
   var watcher = Watcher.new(step)
   watcher.play(pilot.step_keys(step))
-  expect watcher.game.step == step + 1 or watcher.game.mode is :escaped
+  expect watcher.game().step == step + 1 or watcher.game().mode is :escaped
 }
 
 test "the window keeps the rules on a large terminal, when several folders open together" {
   set_time_limit(120s)
   var watcher = Watcher.new(3, size: (91, 29))
   watcher.follow(walkthrough.accepting_every_offer)
-  expect watcher.game.step == 4
+  expect watcher.game().step == 4
 }
 
 test "a bar blinks for a folder, though another is already at work on it" {
   set_time_limit(120s)
   var watcher = Watcher.new(3)
   watcher.follow(walkthrough.dropping_from_the_survey)
-  expect watcher.game.scene.folders[2].ticks_warned == 7
-  expect watcher.game.scene.folders[4].ticks_warned == 16
+  expect watcher.game().scene.folders[2].ticks_warned == 7
+  expect watcher.game().scene.folders[4].ticks_warned == 16
 
   watcher.play(pilot.idle(10))
   top_bar = watcher.history.last_items(18).map(past => if past[0].is_lit { "#" } else { "." })
@@ -364,7 +349,7 @@ test "a bar blinks for a folder, though another is already at work on it" {
 test "a task that's far below the cursor shows that a stomp would fill it" {
   var watcher = Watcher.new(1)
   watcher.follow("to 16, jump, to 22")
-  expect watcher.game.scene.player.y == 15
+  expect watcher.game().scene.player.y == 15
   before = watcher.look().text(22, 20, 17)
 
   watcher.play([some(Move.stomp), none, none, none])
@@ -375,11 +360,11 @@ test "a task that's far below the cursor shows that a stomp would fill it" {
 test "a task that a stomp would drop through isn't marked for one" {
   var watcher = Watcher.new(4)
   watcher.follow("to 20, to 12, stop, wait 4, jump, wait 4")
-  expect watcher.game.scene.player.y == 15 and watcher.look().text(5, 18, 12) == "left-pad 0/1"
+  expect watcher.game().scene.player.y == 15 and watcher.look().text(5, 18, 12) == "left-pad 0/1"
   mark = watcher.look().glyph(3, 18)
 
   watcher.play([some(Move.stomp), none, none, none])
-  expect watcher.game.scene.player.y == 19 and watcher.look().text(3, 18, 14) == "▼ left-pad 0/4"
+  expect watcher.game().scene.player.y == 19 and watcher.look().text(3, 18, 14) == "▼ left-pad 0/4"
   expect mark != '▼'
 }
 
@@ -398,7 +383,7 @@ test "the door's sign and the notice follow the bars, and a sealed step can be w
 
   watcher.roll_back()
   watcher.play(pilot.step_keys(4))
-  expect watcher.game.step == 5
+  expect watcher.game().step == 5
 }
 
 // Whether step 5's top bar has this count, and the bottom border has this message.
@@ -413,7 +398,7 @@ test "step 5 says to roll back once docs and samples are finished, until the doo
   hint = steps.all[4].hint
 
   // A stomp finishes its task a tick before the cursor stands on it.
-  keys = pilot.keys_for(watcher.game.scene, walkthrough.finishing_docs_and_samples)
+  keys = pilot.keys_for(watcher.game().scene, walkthrough.finishing_docs_and_samples)
   watcher.play(keys[..keys.size - 2])
   expect watcher.sees("8/27", hint)
 
@@ -442,7 +427,7 @@ test "step 5 keeps its hint, and can be left, with every pad and one of docs and
 
   watcher.follow("to 40, stop, land, to 8, stop, jump, land, jump, land")
   watcher.follow("to 19, jump, to 57, jump, land")
-  expect watcher.game.step == 5
+  expect watcher.game().step == 5
 }
 
 fn says_to_roll_back(game: Game) -> Bool {
@@ -480,11 +465,11 @@ test "a warning doesn't carry over a skip" {
     if watcher.history.last_items(1)[0].any(bar => bar.is_lit) { break }
   }
 
-  expect watcher.game.step == 2 and watcher.game.scene.folders[0].is_warning()
+  expect watcher.game().step == 2 and watcher.game().scene.folders[0].is_warning()
   watcher.skip()
   watcher.play(pilot.idle(40))
   sight = watcher.look()
-  expect watcher.game.layout().folders.count(icon => sight.text(icon.x, icon.y, 3) == "[+]") == 5
+  expect watcher.game().layout().folders.count(icon => sight.text(icon.x, icon.y, 3) == "[+]") == 5
   expect watcher.history.size == 41 and watcher.history.all(bars => bars == watcher.history[0])
   expect watcher.history[0].all(bar => not bar.is_lit)
 }
