@@ -23,14 +23,14 @@ pub fn Sitting.new(folder: Path = "data") -> Sitting {
 // At the title, with a best run in which every step took 300 ticks.
 pub fn Sitting.with_best_run() -> Sitting {
   var sitting = Sitting.new()
-  sitting.play("\r")
+  sitting.press("\r")
   pilot.replay(edit sitting.game, pilot.run_keys(pilot.even_run))
-  sitting.play("t")
+  sitting.press("t")
   sitting
 }
 
 // Types the keys, and then lets this many ticks pass.
-pub fn Sitting.play(edit self, keys: Str, ticks: Int = 0) {
+pub fn Sitting.press(edit self, keys: Str, ticks: Int = 0) {
   @session.send_keys(keys, uses_alt: keyboard.options.uses_alt)
   _ = @frame()
   for _ in 0..ticks {
@@ -40,16 +40,16 @@ pub fn Sitting.play(edit self, keys: Str, ticks: Int = 0) {
 }
 
 // Types each key, if there is one, and lets a tick pass.
-pub fn Sitting.follow(edit self, keys: [Move?]) {
+pub fn Sitting.play(edit self, keys: [Move?]) {
   for key in keys {
-    @play(if key is some(move) { pilot.letter_for(move) } else { "" }, 1)
+    @press(if key is some(move) { pilot.letter_for(move) } else { "" }, 1)
   }
 }
 
 // Plays these keys, and lets the view see only the last tick, which is the one that saves.
 pub fn Sitting.finish(edit self, keys: [Move?]) {
   pilot.replay(edit @game, keys[..keys.size - 1])
-  @follow(keys[keys.size - 1..])
+  @play(keys[keys.size - 1..])
 }
 
 pub fn Sitting.frame(edit self) -> Frame {

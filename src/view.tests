@@ -17,7 +17,7 @@ with Fs, Disk, FileInfo, FileControl = FakeDisk.new()
 // Returns where the cursor is, one tick after these keys begin a run.
 fn place_after(keys: Str) -> (Int, Int) {
   var sitting = Sitting.new()
-  sitting.play("\r{keys}", 1)
+  sitting.press("\r{keys}", 1)
   (sitting.game.scene.player.x, sitting.game.scene.player.y)
 }
 
@@ -30,44 +30,44 @@ test "the arrows, the letters and Space move the cursor" {
 
 test "the first step says that the door is the goal" {
   var sitting = Sitting.new()
-  sitting.play("\r")
+  sitting.press("\r")
   expect sitting.screen().contains("The door is the goal.")
 }
 
 test "the clock starts at Enter, and stops while the game is paused" {
   var sitting = Sitting.new()
-  sitting.play("d", 5)
+  sitting.press("d", 5)
   expect sitting.screen().contains("I accept") and sitting.screen().contains("0:00.00")
 
-  sitting.play("\r", 10)
-  sitting.play(each("p", "\x1b"), 10)
+  sitting.press("\r", 10)
+  sitting.press(each("p", "\x1b"), 10)
   expect sitting.screen().contains("PAUSED") and sitting.screen().contains("0:00.70")
 
-  sitting.play("d")
-  sitting.play(each("p", "\r"), 10)
+  sitting.press("d")
+  sitting.press(each("p", "\r"), 10)
   expect sitting.screen().contains("0:01.40") and sitting.game.scene.player.x == 3
 }
 
 test "R undoes the work, and the clock keeps its time" {
   var sitting = Sitting.new()
-  sitting.play("\rdw", 8)
-  sitting.play("s", 2)
+  sitting.press("\rdw", 8)
+  sitting.press("s", 2)
   expect sitting.screen().contains("readme.txt 6/6")
 
-  sitting.play("r")
+  sitting.press("r")
   expect sitting.screen().contains("readme.txt 3/6") and sitting.screen().contains("0:00.70")
 }
 
 test "R works in the pause that offers it, and the game stays paused" {
   var sitting = Sitting.new()
-  sitting.play("\rdw", 8)
-  sitting.play("s", 2)
-  sitting.play("p")
+  sitting.press("\rdw", 8)
+  sitting.press("s", 2)
+  sitting.press("p")
   expect sitting.screen().contains("R roll back this step")
 
-  sitting.play("r", 5)
+  sitting.press("r", 5)
   expect sitting.screen().contains("PAUSED") and sitting.screen().contains("0:00.70")
-  sitting.play("p")
+  sitting.press("p")
   expect sitting.screen().contains("readme.txt 3/6")
 }
 
@@ -75,10 +75,10 @@ fn sitting_in(mode: Mode) -> Sitting {
   var sitting = Sitting.new()
   match mode {
     :title => {}
-    :playing => sitting.play("\r", 1)
-    :paused => sitting.play("\rp")
+    :playing => sitting.press("\r", 1)
+    :paused => sitting.press("\rp")
     :escaped => {
-      sitting.play("\r")
+      sitting.press("\r")
       pilot.replay(edit sitting.game, pilot.game_keys())
     }
   }
@@ -91,9 +91,9 @@ test "P is offered just when it brings up the help, and Enter and Q work whereve
   mode = each(Mode.all)
   var for_p = sitting_in(mode), for_enter = sitting_in(mode), for_q = sitting_in(mode)
   offers = for_p.screen()
-  for_p.play("p")
-  for_enter.play("\r")
-  for_q.play("q")
+  for_p.press("p")
+  for_enter.press("\r")
+  for_q.press("q")
   expect offers.contains("P: help") == for_p.screen().contains("PAUSED")
   expect offers.contains("[ Enter: ") == (for_enter.game.mode != mode)
   expect for_q.session.has_quit()
@@ -101,9 +101,9 @@ test "P is offered just when it brings up the help, and Enter and Q work whereve
 
 test "a terminal that's too small pauses the game" {
   var sitting = Sitting.new()
-  sitting.play("\r", 2)
+  sitting.press("\r", 2)
   sitting.session.resize(each((79, 24), (80, 23)))
-  sitting.play("", 5)
+  sitting.press("", 5)
   expect sitting.screen().contains("needs 80 by 24")
 
   sitting.session.resize((120, 40))
@@ -112,13 +112,13 @@ test "a terminal that's too small pauses the game" {
 
 test "N and T work in a pause that a small terminal hides" {
   var sitting = Sitting.new()
-  sitting.play("\r", 10)
+  sitting.press("\r", 10)
   sitting.session.resize((79, 24))
-  sitting.play("", 5)
+  sitting.press("", 5)
 
   (key, dialog, number, clock) =
     each(("n", "PAUSED", 2, "0:00.70"), ("t", "I accept", 1, "0:00.00"))
-  sitting.play(key)
+  sitting.press(key)
   sitting.session.resize((80, 24))
   expect sitting.screen().contains(dialog)
   expect sitting.top_border().contains("Step {number} of 6") and sitting.clock() == clock
@@ -139,7 +139,7 @@ test "a sealed door is announced, until the step is rolled back" {
     pilot.keys_for(sitting.game.scene, walkthrough.finishing_every_dependency),
   )
   expect sitting.screen().contains("the door is sealed")
-  sitting.play("r")
+  sitting.press("r")
   expect not sitting.screen().contains("the door is sealed")
   expect sitting.screen().contains("Step 5 of 6") and sitting.game.scene == Scene.new(steps.all[4])
 }
@@ -147,7 +147,7 @@ test "a sealed door is announced, until the step is rolled back" {
 test "the ending shows the time, and the best time if that was quicker" {
   var sitting = Sitting.new()
   for (idle_ticks, verdict) in [(0, "your best so far"), (10, "Best 1:13.78")] {
-    sitting.play("\r", idle_ticks)
+    sitting.press("\r", idle_ticks)
     pilot.replay(edit sitting.game, pilot.game_keys())
     expect sitting.screen().contains(verdict)
   }
@@ -161,7 +161,7 @@ test "the ending shows the time, and the best time if that was quicker" {
 fn splits_in_run(edit sitting: Sitting, times: [Int]) -> List<Text> {
   keys = pilot.run_keys(times)
   var splits = List<Text>(), start = 0
-  sitting.play("\r")
+  sitting.press("\r")
   for ticks in times {
     (split, door) = (sitting.split(), start + ticks)
     pilot.replay(edit sitting.game, keys[start..door - 1])
@@ -216,7 +216,7 @@ test "with no records, the title has no times and only step 1 is open" {
   expect sitting.steps() == ["open", "locked", "locked", "locked", "locked", "locked"]
   expect not title.contains("Best run") and not title.contains("Sum")
 
-  sitting.play(each("2", "3", "6", "0", "7", "t"), 3)
+  sitting.press(each("2", "3", "6", "0", "7", "t"), 3)
   expect sitting.screen() == title
 }
 
@@ -225,7 +225,7 @@ test "a step with a time of its own can be practiced, though the one before it h
   expect sitting.steps() == ["open", "locked", "0:21.00", "open", "locked", "locked"]
 
   number = each(1..=6)
-  sitting.play("{number}")
+  sitting.press("{number}")
   border = sitting.top_border()
   expect (border.contains("Step {number} of 6") and border.contains("Practice"))
     == [1, 3, 4].has(number)
@@ -233,38 +233,38 @@ test "a step with a time of its own can be practiced, though the one before it h
 
 test "an attempt ends at its door, opens the next step, and is tried again by Enter" {
   var sitting = Sitting.new()
-  sitting.play("1")
+  sitting.press("1")
   expect sitting.top_border().contains(" Practice ") and sitting.top_border().contains("0:00.00")
 
-  sitting.follow(pilot.quick_welcome())
-  sitting.play("r2", 5)
+  sitting.play(pilot.quick_welcome())
+  sitting.press("r2", 5)
   expect sitting.row("Time") == "Time 0:05.53 New record" and sitting.row("Best") == "Best 0:05.53"
 
-  sitting.play("\r", 20)
-  sitting.follow(pilot.quick_welcome())
+  sitting.press("\r", 20)
+  sitting.play(pilot.quick_welcome())
   expect sitting.row("Time") == "Time 0:06.93" and sitting.row("Best") == "Best 0:05.53"
 
-  sitting.play("T")
+  sitting.press("T")
   expect sitting.steps() == ["0:05.53", "open", "locked", "locked", "locked", "locked"]
-  sitting.play("32")
+  sitting.press("32")
   expect sitting.top_border().contains("Step 2 of 6") and sitting.top_border().contains("Practice")
 }
 
 test "a roll back costs its time in a run, and none in practice" {
   var sitting = Sitting.new()
-  sitting.play("\r", 20)
-  sitting.play("prp")
-  sitting.follow(pilot.quick_welcome())
-  sitting.play("t1")
+  sitting.press("\r", 20)
+  sitting.press("prp")
+  sitting.play(pilot.quick_welcome())
+  sitting.press("t1")
   expect sitting.top_border().contains("Step 2 of 6") and not sitting.screen().contains("Practice")
 
-  sitting.play("pt")
+  sitting.press("pt")
   expect sitting.steps()[0] == "0:06.93" and not sitting.screen().contains("Best run")
 
-  sitting.play("1", 20)
-  sitting.play("prp")
-  sitting.follow(pilot.quick_welcome())
-  sitting.play("t")
+  sitting.press("1", 20)
+  sitting.press("prp")
+  sitting.play(pilot.quick_welcome())
+  sitting.press("t")
   expect sitting.steps()[0] == "0:05.53"
 }
 
@@ -272,9 +272,9 @@ test "practicing every step gives a sum, but never a best run" {
   var sitting = Sitting.new()
   for step in 0..6 {
     expect not sitting.screen().contains("Sum")
-    sitting.play("{step + 1}")
+    sitting.press("{step + 1}")
     pilot.replay(edit sitting.game, pilot.keys_taking(step, 300 + step))
-    sitting.play("t")
+    sitting.press("t")
   }
 
   expect sitting.steps() == ["0:21.00", "0:21.07", "0:21.14", "0:21.21", "0:21.28", "0:21.35"]
@@ -283,79 +283,79 @@ test "practicing every step gives a sum, but never a best run" {
 
 test "a better last step in practice leaves the best run alone, and has no split" {
   var sitting = Sitting.with_best_run()
-  sitting.play("6")
+  sitting.press("6")
   pilot.replay(edit sitting.game, pilot.keys_taking(5, 280))
   expect sitting.split() == ""
 
-  sitting.play("t")
+  sitting.press("t")
   expect sitting.row("Best run") == "Best run 2:06.00 Sum of bests 2:04.60"
 }
 
 // At the title, with a record for step 1.
 fn sitting_with_ghost() -> Sitting {
   var sitting = Sitting.new()
-  sitting.play("1")
+  sitting.press("1")
   pilot.replay(edit sitting.game, pilot.quick_welcome())
-  sitting.play("t")
+  sitting.press("t")
   sitting
 }
 
 test "the ghost retraces the best time, touches nothing, and starts again with each attempt" {
   var sitting = sitting_with_ghost()
-  sitting.play("1", 10)
+  sitting.press("1", 10)
   expect sitting.place_of('▮') == (3, 19) and sitting.place_of('▯') == (13, 19)
   expect sitting.frame().runs()[20].any(run => run.text == "▯" and run.style.dim)
 
-  sitting.play("p", 5)
-  sitting.play("p")
+  sitting.press("p", 5)
+  sitting.press("p")
   expect sitting.place_of('▯') == (13, 19)
 
-  sitting.play("", 69)
+  sitting.press("", 69)
   expect sitting.place_of('▯') is none and sitting.screen().contains("readme.txt 3/6")
-  sitting.play("", 1)
+  sitting.press("", 1)
   expect sitting.top_border().contains("0:05.60") and sitting.game.mode is :playing
 
-  sitting.play("r")
+  sitting.press("r")
   expect sitting.top_border().contains("0:00.00")
-  sitting.play("", 10)
+  sitting.press("", 10)
   expect sitting.place_of('▯') == (13, 19)
 }
 
 test "a roll back in a run doesn't restart the ghost, and the next step does" {
   var sitting = sitting_with_ghost()
-  sitting.play("2")
+  sitting.press("2")
   pilot.replay(edit sitting.game, pilot.step_keys(1))
-  sitting.play("t\r", 10)
-  sitting.play("r")
+  sitting.press("t\r", 10)
+  sitting.press("r")
   expect sitting.top_border().contains("0:00.70")
-  sitting.play("", 1)
+  sitting.press("", 1)
   expect sitting.place_of('▯') == (14, 19)
 
   pilot.replay(edit sitting.game, pilot.quick_welcome())
-  sitting.play("", 5)
+  sitting.press("", 5)
   expect sitting.top_border().contains("Step 2") and sitting.place_of('▯') == (8, 19)
 }
 
 test "there's no ghost without a record, and G hides one until it's pressed again" {
   var first = Sitting.new(), sitting = sitting_with_ghost()
-  first.play("\r", 10)
+  first.press("\r", 10)
   expect first.place_of('▯') is none
 
-  sitting.play("1", 10)
-  sitting.play(each("g", "G"))
+  sitting.press("1", 10)
+  sitting.press(each("g", "G"))
   expect sitting.place_of('▯') is none
-  sitting.play("pt\r", 10)
+  sitting.press("pt\r", 10)
   expect sitting.place_of('▯') is none
-  sitting.play("g")
+  sitting.press("g")
   expect sitting.place_of('▯') == (13, 19)
 }
 
 test "G works at the title and in a pause" {
   var sitting = sitting_with_ghost()
-  sitting.play("g1", 10)
+  sitting.press("g1", 10)
   expect sitting.place_of('▯') is none
 
-  sitting.play("pgp", 1)
+  sitting.press("pgp", 1)
   expect sitting.place_of('▮') == (3, 19) and sitting.place_of('▯') == (14, 19)
 }
 
@@ -371,23 +371,23 @@ test "the ghost is where the cursor was at that tick, if that's blank, and chang
   step = each(0..6)
   keys = pilot.step_keys(step)
   var haunted = Sitting.new(), places = List<(Int, Int)>()
-  haunted.play("\r")
+  haunted.press("\r")
   pilot.replay(edit haunted.game, pilot.run_keys(List.filled(step, 400)))
 
   // This one plays the same step with no record for it.
   var alone = Sitting { ..Sitting.new("other"), game: haunted.game }
-  alone.play("pt{step + 1}")
-  haunted.play("pt{step + 1}")
+  alone.press("pt{step + 1}")
+  haunted.press("pt{step + 1}")
   for key in keys {
     pilot.replay(edit haunted.game, [key])
     places.push((haunted.game.scene.player.x, haunted.game.scene.player.y))
   }
 
-  haunted.play("\r")
+  haunted.press("\r")
   var sightings = 0
   for tick, key in pilot.keys_taking(step, keys.size + 7)[..keys.size + 6] {
-    haunted.follow([key])
-    alone.follow([key])
+    haunted.play([key])
+    alone.play([key])
     var expected = alone.screen().lines().map(line => line.char_list())
     if tick + 1 < keys.size {
       edit cell = expected[places[tick].1 + 1][places[tick].0 + 1]
@@ -414,21 +414,21 @@ fn is_in_caption(scene: Scene, at: (Int, Int)) -> Bool {
 test "a record is in the file as soon as its door is reached, though the run goes on" {
   run_as_written()
   var first = Sitting.new()
-  first.play("\r")
+  first.press("\r")
   first.finish(pilot.quick_welcome())
 
   var second = Sitting.new()
   expect second.steps() == ["0:05.53", "open", "locked", "locked", "locked", "locked"]
-  second.play("1", 10)
+  second.press("1", 10)
   expect second.place_of('▯') == (13, 19)
 }
 
 test "a time that another game has bettered isn't called a record" {
   run_as_written()
   var first = Sitting.new(), second = Sitting.new()
-  first.play("1")
+  first.press("1")
   first.finish(pilot.quick_welcome())
-  second.play("1", 20)
+  second.press("1", 20)
   second.finish(pilot.quick_welcome())
   expect second.row("Time") == "Time 0:06.93" and second.row("Best") == "Best 0:05.53"
 }
@@ -437,14 +437,14 @@ test "the window says that a save failed, wherever the player goes, until one wo
   run_as_written()
   var sitting = Sitting.new()
   Fs.free_bytes = 0
-  sitting.play("\r")
+  sitting.press("\r")
   for step in 0..6 {
     sitting.finish(pilot.step_keys(step))
     expect sitting.screen().contains("wasn't saved")
   }
 
   for key in ["\r", "p", "t", "1"] {
-    sitting.play(key)
+    sitting.press(key)
     expect sitting.screen().count("wasn't saved") == 1
   }
 
@@ -459,15 +459,15 @@ test "a file that goes bad during a game is left alone, and so is one that was b
   var early = Sitting.new()
   Fs.write_file("data/records", "shopping list")
   var late = Sitting.new()
-  early.play("1")
+  early.press("1")
   early.finish(pilot.quick_welcome())
   expect early.screen().contains("wasn't saved")
     and Fs.files["data/records"] == "shopping list".bytes
 
   io.remove("data/records")
-  late.play("1")
+  late.press("1")
   late.finish(pilot.quick_welcome())
-  late.play("t")
+  late.press("t")
   expect late.screen().contains("records can't be read") and Fs.files.is_empty()
 }
 
@@ -479,10 +479,10 @@ test "every dialog fits inside the field, even with times of over an hour" {
   var sitting = Sitting { ..Sitting.new(), game: Game.new(records) }
   expect sitting.is_boxed()
     and sitting.row("Best run") == "Best run 630:00.00 Sum of bests 630:00.00"
-  sitting.play("\rp")
+  sitting.press("\rp")
   expect sitting.is_boxed()
 
-  sitting.play("p")
+  sitting.press("p")
   pilot.replay(edit sitting.game, pilot.keys_before(4))
   expect sitting.top_border().contains(" Resolving dependencies ─")
     and sitting.top_border().contains("P: help")
@@ -496,9 +496,9 @@ const skip_button = "[ N: Skip this step ]"
 
 // Starts a run, and pauses it at 0:21.70.
 fn Sitting.get_stuck(edit self) {
-  @play("\r")
+  @press("\r")
   pilot.replay(edit @game, pilot.idle(310))
-  @play("p")
+  @press("p")
 }
 
 test "N skips a step from the pause, and the clock carries on from where it was" {
@@ -506,61 +506,61 @@ test "N skips a step from the pause, and the clock carries on from where it was"
   sitting.get_stuck()
   expect sitting.screen().contains(skip_button) and sitting.is_boxed()
 
-  sitting.play(each("N", "n"), 5)
+  sitting.press(each("N", "n"), 5)
   expect sitting.top_border().contains("Step 2 of 6") and sitting.screen().contains("PAUSED")
   expect sitting.clock() == "0:21.70" and sitting.split() == "+0:00.70"
 
-  sitting.play(each("p", "\r"))
+  sitting.press(each("p", "\r"))
   expect sitting.screen().contains("mouse.drv 0/4")
-  sitting.play("", 10)
+  sitting.press("", 10)
   expect sitting.clock() == "0:22.40"
 }
 
 test "the cursor's run doesn't carry over a skip, and R goes back to the new step" {
   var sitting = Sitting.with_best_run()
-  sitting.play("\r")
+  sitting.press("\r")
   pilot.replay(edit sitting.game, pilot.idle(305))
-  sitting.play("\x1b[C", 5)
+  sitting.press("\x1b[C", 5)
   expect sitting.place_of('▮') == (8, 19)
 
-  sitting.play("pnp")
+  sitting.press("pnp")
   for _ in 0..10 {
-    sitting.play("", 1)
+    sitting.press("", 1)
     expect sitting.place_of('▮') == (3, 19)
   }
 
-  sitting.play("R")
+  sitting.press("R")
   expect sitting.top_border().contains("Step 2 of 6") and sitting.clock() == "0:22.40"
   expect sitting.game.scene == Scene.new(steps.all[1])
 }
 
 test "a sealed door doesn't stop a skip" {
   var sitting = Sitting.new()
-  sitting.play("\rpnnnnp")
+  sitting.press("\rpnnnnp")
   pilot.replay(
     edit sitting.game,
     pilot.keys_for(sitting.game.scene, walkthrough.finishing_every_dependency),
   )
-  sitting.play("p")
+  sitting.press("p")
   expect sitting.screen().contains("the door is sealed") and sitting.screen().contains(skip_button)
 
-  sitting.play("n")
+  sitting.press("n")
   expect sitting.top_border().contains("Step 6 of 6") and not sitting.screen().contains("sealed")
 }
 
 test "a dead end is announced in a run or practice, paused or not, until it's left behind" {
   var sitting = Sitting.with_best_run()
-  sitting.play(each("\rpnnnnp", "5"))
+  sitting.press(each("\rpnnnnp", "5"))
   pilot.replay(
     edit sitting.game,
     pilot.keys_for(sitting.game.scene, walkthrough.finishing_docs_and_samples),
   )
   for key in ["", "p"] {
-    sitting.play(key, 5)
+    sitting.press(key, 5)
     expect sitting.screen().contains("Too much is finished to get out. Press R to roll back.")
   }
 
-  sitting.play(if sitting.game.is_practice { each("r", "t") } else { each("r", "t", "n") })
+  sitting.press(if sitting.game.is_practice { each("r", "t") } else { each("r", "t", "n") })
   expect not sitting.screen().contains("Too much")
 }
 
@@ -569,7 +569,7 @@ test "skips go as far as step 6" {
   sitting.get_stuck()
   for number in 2..=6 {
     expect sitting.screen().contains(skip_button)
-    sitting.play("N")
+    sitting.press("N")
     expect sitting.top_border().contains("Step {number} of 6") and sitting.clock() == "0:21.70"
   }
 
@@ -579,7 +579,7 @@ test "skips go as far as step 6" {
 
 fn Sitting.expect_no_skip(edit self) {
   (game, screen) = (copy @game, @screen())
-  @play("Nn")
+  @press("Nn")
   expect @game == game and @screen() == screen and not screen.contains("N: Skip")
 }
 
@@ -587,16 +587,16 @@ test "N does nothing at the title, during play, in practice or at an ending, and
   var sitting = Sitting.with_best_run()
   sitting.expect_no_skip()
 
-  sitting.play("1", 5)
+  sitting.press("1", 5)
   sitting.expect_no_skip()
-  sitting.play("p")
+  sitting.press("p")
   sitting.expect_no_skip()
-  sitting.play("rp")
+  sitting.press("rp")
   pilot.replay(edit sitting.game, pilot.quick_welcome())
   expect sitting.screen().contains("STEP 1 IS DONE")
   sitting.expect_no_skip()
 
-  sitting.play("t\r", 5)
+  sitting.press("t\r", 5)
   sitting.expect_no_skip()
   pilot.replay(edit sitting.game, pilot.game_keys())
   expect sitting.screen().contains("YOU GOT OUT")
@@ -605,41 +605,41 @@ test "N does nothing at the title, during play, in practice or at an ending, and
 
 test "after a skip, the new step's ghost sets off when play resumes" {
   var sitting = Sitting.with_best_run()
-  sitting.play("2")
+  sitting.press("2")
   pilot.replay(edit sitting.game, pilot.step_keys(1))
-  sitting.play("t")
+  sitting.press("t")
   sitting.get_stuck()
-  sitting.play("N", 5)
-  sitting.play("p", 10)
+  sitting.press("N", 5)
+  sitting.press("p", 10)
   expect sitting.place_of('▮') == (3, 19) and sitting.place_of('▯') == (13, 19)
 }
 
 test "the step after a skip is timed from its own start, and can set its record" {
   var sitting = Sitting.with_best_run()
   sitting.get_stuck()
-  sitting.play("Np")
+  sitting.press("Np")
   pilot.replay(edit sitting.game, pilot.keys_taking(1, 280))
   expect sitting.top_border().contains("Step 3 of 6") and sitting.split() == "-0:00.70"
 
-  sitting.play("pT")
+  sitting.press("pT")
   expect sitting.steps()[..2] == ["0:21.00", "0:19.60"]
   expect sitting.row("Best run") == "Best run 2:06.00 Sum of bests 2:04.60"
 }
 
 test "a skip opens no step for practice, but finishing a later one does" {
   var sitting = Sitting.new()
-  sitting.play("\rpnnp")
+  sitting.press("\rpnnp")
   expect sitting.split() == ""
 
   pilot.replay(edit sitting.game, pilot.keys_taking(2, 300))
-  sitting.play("pnt")
+  sitting.press("pnt")
   expect sitting.steps() == ["open", "locked", "0:21.00", "open", "locked", "locked"]
 }
 
 test "the ending says which step was skipped, and Enter starts afresh" {
   var sitting = Sitting.with_best_run()
   sitting.get_stuck()
-  sitting.play("Np")
+  sitting.press("Np")
   pilot.replay(edit sitting.game, pilot.run_keys(even_run[1..], first: 1))
 
   for step, layout in steps.all {
@@ -650,7 +650,7 @@ test "the ending says which step was skipped, and Enter starts afresh" {
   expect sitting.row("Time") == "Time 2:06.70" and sitting.row("Best") == "Best 2:06.00"
   expect not sitting.screen().contains("record") and sitting.is_boxed()
 
-  sitting.play("\r")
+  sitting.press("\r")
   expect sitting.top_border().contains("Step 1 of 6") and sitting.clock() == "0:00.00"
   pilot.replay(edit sitting.game, pilot.game_keys())
   expect sitting.row("Time") == "Time 1:13.78 New record"
@@ -660,7 +660,7 @@ test "the ending says which step was skipped, and Enter starts afresh" {
 test "the ending doesn't call a run with a skip the best, though it's quicker or the first" {
   has_best = each(false, true)
   var sitting = if has_best { Sitting.with_best_run() } else { Sitting.new() }
-  sitting.play("\rpnnnnnp")
+  sitting.press("\rpnnnnnp")
   pilot.replay(edit sitting.game, pilot.keys_taking(5, 280))
   screen = sitting.screen()
   expect screen.count("Skipped") == 5 and sitting.row("Time") == "Time 0:19.60"
@@ -672,9 +672,9 @@ test "the ending doesn't call a run with a skip the best, though it's quicker or
 
 test "a skip isn't marked as a record when another game has just set the same time" {
   var sitting = Sitting.new()
-  sitting.play("\r")
+  sitting.press("\r")
   pilot.replay(edit sitting.game, pilot.idle(300))
-  sitting.play("pnp")
+  sitting.press("pnp")
   pilot.replay(edit sitting.game, pilot.run_keys(even_run[1..], first: 1))
 
   sitting.game.learn(Sitting.with_best_run().game.records)

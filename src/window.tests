@@ -247,7 +247,7 @@ data Reading { length: Int, is_lit: Bool }
 fn Watcher.new(step: Size, size: (Int, Int) = (80, 24)) -> Watcher {
   var sitting = Sitting.new()
   sitting.session.resize(size)
-  sitting.play("\r")
+  sitting.press("\r")
   keys = pilot.keys_before(step)
   pilot.replay(edit sitting.game, keys)
 
@@ -292,7 +292,7 @@ fn Watcher.play(edit self, keys: [Move?]) {
   for key in keys {
     if @game().mode is :escaped { return }
     step = @game().step
-    @sitting.follow([key])
+    @sitting.play([key])
     @ticks += 1
     if @game().step != step { @history.clear() }
     @check()
@@ -302,7 +302,7 @@ fn Watcher.play(edit self, keys: [Move?]) {
 fn Watcher.follow(edit self, route: Str) { @play(pilot.keys_for(@game().scene, route)) }
 
 fn Watcher.roll_back(edit self) {
-  @sitting.play("r")
+  @sitting.press("r")
   @history.clear()
   @check()
 }
@@ -311,7 +311,7 @@ fn Watcher.roll_back(edit self) {
 fn Watcher.skip(edit self) {
   if @game().mode is :escaped { return }
   step = @game().step
-  @sitting.play("pNp")
+  @sitting.press("pNp")
   expect @game().step == min(step + 1, 5)
   if @game().step != step {
     @history.clear()
