@@ -4,17 +4,25 @@ import extra/tui { Color, Frame }
 data Cell { glyph: Char, color: Color, is_reversed: Bool }
 
 // Cells are counted from the field's top left, so the border is at -1.
-pub type Sight { rows: List<List<Cell>>, left: Int, top: Int }
+pub type Sight { rows: List<List<Cell>>, left: Int, top: Int, pub readonly has_cursor: Bool }
 
 pub fn Sight.new(screen: Frame) -> Sight {
-  rows = screen.runs().map(row => row.flat_map(run => {
+  rows = cells_of(screen)
+  top = rows.find_where(row => row.any(cell => cell.glyph == '┌')) else panic("there's no window")
+  left = rows[top].find_where(cell => cell.glyph == '┌') else panic("there's no window")
+  Sight { rows, left: left + 1, top: top + 1, has_cursor: true }
+}
+
+// Reads a field that has only the bars on it, with no border.
+pub fn Sight.of_bars(field: Frame) -> Sight {
+  Sight { rows: cells_of(field), left: 0, top: 0, has_cursor: false }
+}
+
+fn cells_of(frame: Frame) -> List<List<Cell>> {
+  frame.runs().map(row => row.flat_map(run => {
     run.text.char_list()
       .map(glyph => Cell { glyph, color: run.style.color, is_reversed: run.style.reverse })
   }))
-
-  top = rows.find_where(row => row.any(cell => cell.glyph == '┌')) else panic("there's no window")
-  left = rows[top].find_where(cell => cell.glyph == '┌') else panic("there's no window")
-  Sight { rows, left: left + 1, top: top + 1 }
 }
 
 fn Sight.cell(self, x: Int, y: Int) -> Cell { @rows[@top + y][@left + x] }

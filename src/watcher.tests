@@ -1,7 +1,7 @@
 // Plays from the keyboard, and checks the rules against the whole window after every tick. What it
 // expects comes from the step's layout and each task's counts, by sums and divisions of its own.
 import extra/tui { Color }
-import ./draw { yellow }
+import ./draw { bars_alone, yellow }
 import ./game { Game }
 import ./layout { Bar, Door, Layout, Track }
 import ./pilot
@@ -9,6 +9,7 @@ import ./player { Move, Player, field_columns, field_rows }
 import ./scene { Scene }
 import ./sight { Sight }
 import ./sitting { Sitting }
+import ./steps
 
 // A task as it's laid out. `folder` is where its work is hidden, if it is.
 data Task { bar: Size, done: Size, units: Size, folder: Text? }
@@ -59,10 +60,14 @@ fn Plan.cells(self, scene: Scene, known: Int) -> Int {
 
 fn Plan.length(self, scene: Scene) -> Int { @cells(scene, @known(scene)) }
 
+fn is_behind_cursor(sight: Sight, scene: Scene, x: Int, y: Int) -> Bool {
+  sight.has_cursor and (x, y) == (scene.player.x, scene.player.y)
+}
+
 // Returns whether the window has this text here, apart from a cell that the cursor is in.
 fn shows(sight: Sight, scene: Scene, x: Int, y: Int, text: Str) -> Bool {
   for at, glyph in text.char_list() {
-    is_hidden = (x + at, y) == (scene.player.x, scene.player.y)
+    is_hidden = is_behind_cursor(sight, scene, x + at, y)
     if not is_hidden and sight.glyph(x + at, y) != glyph { return false }
   }
 
@@ -89,6 +94,8 @@ fn check_bar(sight: Sight, scene: Scene, plan: Plan) {
   mark = if not has_track { "…" } else if done == known { "✓" } else { "▼" }
   caption = if plan.is_task { "{mark} {label} " } else { "{label} {done * 100 / known}% " }
   expect shows(sight, scene, track.x, track.y + 1, caption)
+  expect is_behind_cursor(sight, scene, track.x, track.y + 1)
+    or sight.is_reversed(track.x, track.y + 1) == is_lit(sight, plan)
 
   // The cells that a folder is about to take are marked, and no bar flashes for nothing.
   (length, kept) = (plan.length(scene), plan.cells(scene, plan.announced(scene)))
@@ -101,7 +108,7 @@ fn check_bar(sight: Sight, scene: Scene, plan: Plan) {
   }
 
   for x in track.x + length..track.x + track.width {
-    if (x, track.y) == (scene.player.x, scene.player.y) { continue }
+    if is_behind_cursor(sight, scene, x, track.y) { continue }
     expect (sight.glyph(x, track.y) is '░' | '▒') == has_track
   }
 }
@@ -109,20 +116,57 @@ fn check_bar(sight: Sight, scene: Scene, plan: Plan) {
 // The bars have been checked, so any filled cell beyond their total would be a false floor.
 fn check_floors(sight: Sight, scene: Scene, plans: [Plan]) {
   (x, y) = (scene.player.x, scene.player.y)
-  var seen = 0, cursors = 0
-  for row in 0..field_rows {
-    for column in 0..field_columns {
-      if sight.is_filled(column, row) { seen += 1 }
-      if sight.glyph(column, row) == '▮' { cursors += 1 }
+  hidden = plans.count(plan => {
+    sight.has_cursor and plan.track.y == y and 0 <= x - plan.track.x < plan.length(scene)
+  })
+
+  seen = count_cells((column, row) => sight.is_filled(column, row))
+  expect seen + hidden == plans.sum(plan => plan.length(scene))
+  if scene.player.motion is :standing { expect sight.is_filled(x, y + 1) }
+}
+
+fn count_cells(matches: fn(Int, Int) -> Bool) -> Int {
+  var count = 0
+  for y in 0..field_rows {
+    for x in 0..field_columns {
+      if matches(x, y) { count += 1 }
     }
   }
 
-  hidden = plans.count(plan => plan.track.y == y and 0 <= x - plan.track.x < plan.length(scene))
-  expect seen + hidden == plans.sum(plan => plan.length(scene))
+  count
+}
 
-  is_stomping = scene.player.motion is :stomping
-  expect (sight.glyph(x, y), cursors) == if is_stomping { ('▼', 0) } else { ('▮', 1) }
-  if scene.player.motion is :standing { expect sight.is_filled(x, y + 1) }
+pub data Reading { length: Int, is_lit: Bool }
+
+// Checks the lengths, the totals, what the cursor stands on and the flashing. `history` has a
+// reading of each bar for each earlier tick, and gains this one's.
+fn check_bars(sight: Sight, scene: Scene, plans: [Plan], edit history: List<List<Reading>>) {
+  for plan in plans { check_bar(sight, scene, plan) }
+  check_floors(sight, scene, plans)
+
+  readings = plans.map(plan => Reading { length: plan.length(scene), is_lit: is_lit(sight, plan) })
+  for bar, now in readings {
+    if history.last() is some(before) and now.length < before[bar].length {
+      check_warning(history.map(past => past[bar].is_lit))
+    }
+  }
+
+  history.push(readings)
+}
+
+// A bar that shrinks was lit a second ago, and has been for at least half of the time since. A
+// blink is dark for three ticks, so "a second ago" is four: both 15 to 18 ticks ago, and 16 to 19.
+fn check_warning(was_lit: [Bool]) {
+  expect was_lit.size >= 18 and was_lit.last_items(18).count(lit => lit) >= 9
+  for ticks_since in [14, 15] {
+    expect was_lit[..was_lit.size - ticks_since].last_items(4).has(true)
+  }
+}
+
+fn check_cursor(sight: Sight, cursor: Player) {
+  blocks = count_cells((x, y) => sight.glyph(x, y) == '▮')
+  expect (sight.glyph(cursor.x, cursor.y), blocks)
+    == if cursor.motion is :stomping { ('▼', 0) } else { ('▮', 1) }
 }
 
 // Two floors that aren't lit have the same color just when they're of one parent and its own tasks.
@@ -238,8 +282,6 @@ pub type Watcher {
   pub readonly history: List<List<Reading>> = [],
 }
 
-pub data Reading { length: Int, is_lit: Bool }
-
 // Starts a run, and follows the walkthroughs up to this step without looking.
 pub fn Watcher.new(step: Size, size: (Int, Int) = (80, 24)) -> Watcher {
   var sitting = Sitting.new()
@@ -263,25 +305,14 @@ fn Watcher.check(edit self) {
   if @game().mode is :escaped { return }
 
   (scene, plans) = (@game().scene, plans_of(@game().layout().root))
-  for plan in plans { check_bar(sight, scene, plan) }
-  check_floors(sight, scene, plans)
+  if @history.is_empty() { check_start(scene, @game().layout()) }
+  check_bars(sight, scene, plans, edit @history)
+  check_cursor(sight, scene.player)
   check_colors(sight, scene, plans)
   check_preview(sight, @game(), plans)
   check_door(sight, @game(), plans)
   check_bottom_border(sight, @game(), plans)
   check_folders(sight, scene)
-  if @history.is_empty() { check_start(scene, @game().layout()) }
-
-  // A bar that shrinks was lit a second ago, and has been for at least half of the time since.
-  readings = plans.map(plan => Reading { length: plan.length(scene), is_lit: is_lit(sight, plan) })
-  for bar, now in readings {
-    if @history.last() is some(before) and now.length < before[bar].length {
-      expect @history.size >= 18 and @history.last_items(18)[..4].any(past => past[bar].is_lit)
-      expect @history.last_items(18).count(past => past[bar].is_lit) >= 9
-    }
-  }
-
-  @history.push(readings)
 }
 
 // Types each key, if there is one, and lets a tick pass. It stops at the exit.
@@ -313,5 +344,17 @@ pub fn Watcher.skip(edit self) {
   if @game().step != step {
     @history.clear()
     @check()
+  }
+}
+
+// Plays a step with no window, and checks its bars where a Watcher can't: behind the cursor, and
+// after the door, where a game would have moved on.
+pub fn watch_bars_alone(step: Size, keys: [Move?]) {
+  plans = plans_of(steps.all[step].root)
+  var scene = Scene.new(steps.all[step]), history = List<List<Reading>>()
+  for ticks, key in keys {
+    if key is some(move) { scene.press(move) }
+    scene.tick()
+    check_bars(bars_alone(scene, ticks), scene, plans, edit history)
   }
 }

@@ -6,7 +6,7 @@ import ./player { Move, Player }
 import ./search { Search }
 import ./sight { Sight }
 import ./walkthrough
-import ./watcher { Watcher, lost_notice, sealed_notice }
+import ./watcher { Watcher, lost_notice, sealed_notice, watch_bars_alone }
 
 with Fs, Disk, FileInfo, FileControl = FakeDisk.new()
 
@@ -16,13 +16,16 @@ test "the window keeps the rules through each walkthrough" {
   var watcher = Watcher.new(step)
   watcher.play(pilot.step_keys(step))
   expect watcher.game().step == step + 1 or watcher.game().mode is :escaped
+  watch_bars_alone(step, pilot.step_keys(step) + pilot.idle(40))
 }
 
 test "the window keeps the rules on a large terminal, when several folders open together" {
   set_time_limit(120s)
   var watcher = Watcher.new(3, size: (91, 29))
-  watcher.follow(walkthrough.accepting_every_offer)
+  keys = pilot.keys_for(watcher.game().scene, walkthrough.accepting_every_offer)
+  watcher.play(keys)
   expect watcher.game().step == 4
+  watch_bars_alone(3, keys)
 }
 
 test "a bar blinks for a folder, though another is already at work on it" {
@@ -173,12 +176,20 @@ test "the window keeps the rules when a player strays" (choice: u8, progress: u8
   set_time_limit(120s)
   step = Int(choice) % steps.all.size
   var watcher = Watcher.new(step)
-  watcher.play(pilot.step_keys(step).first_items(progress))
+  var keys = pilot.step_keys(step)
+  keys.truncate(progress)
+  watcher.play(keys)
   for slip in slips {
     match slip {
-      :press(move, ticks) => watcher.play([some(move)] + pilot.idle(ticks))
+      :press(move, ticks) => {
+        burst = [some(move)] + pilot.idle(ticks)
+        watcher.play(burst)
+        keys.extend(burst)
+      }
       :roll_back => watcher.roll_back()
       :skip => watcher.skip()
     }
   }
+
+  watch_bars_alone(step, keys)
 }
