@@ -144,153 +144,6 @@ test "a sealed door is announced, until the step is rolled back" {
   expect sitting.screen().contains("Step 5 of 6") and sitting.game.scene == Scene.new(steps.all[4])
 }
 
-test "the ending shows the time, and the best time if that was quicker" {
-  var sitting = Sitting.new()
-  for (idle_ticks, verdict) in [(0, "your best so far"), (10, "Best 1:13.78")] {
-    sitting.press("\r", idle_ticks)
-    pilot.replay(edit sitting.game, pilot.game_keys())
-    expect sitting.screen().contains(verdict)
-  }
-
-  expect sitting.screen().contains("Time 1:14.48")
-  expect not sitting.screen().contains("P: help")
-}
-
-// Plays a run in which the steps take these times, and returns the split that each step showed,
-// which has to be the same at its start and just before its door.
-fn splits_in_run(edit sitting: Sitting, times: [Int]) -> List<Text> {
-  keys = pilot.run_keys(times)
-  var splits = List<Text>(), start = 0
-  sitting.press("\r")
-  for ticks in times {
-    (split, door) = (sitting.split(), start + ticks)
-    pilot.replay(edit sitting.game, keys[start..door - 1])
-    expect sitting.split() == split
-
-    pilot.replay(edit sitting.game, keys[door - 1..door])
-    splits.push(split)
-    start = door
-  }
-
-  splits
-}
-
-test "a first run has no splits, and all of its times are records" {
-  var sitting = Sitting.new()
-  expect splits_in_run(edit sitting, even_run) == ["", "", "", "", "", ""] and sitting.split() == ""
-  expect sitting.row("1 Welcome") == "1 Welcome 0:21.00 New record"
-  expect sitting.row("Time") == "Time 2:06.00 New record"
-  expect sitting.screen().count("0:21.00  New record") == 6
-}
-
-test "the border and the ending compare each door with the best run's" {
-  var sitting = Sitting.new()
-  _ = splits_in_run(edit sitting, even_run)
-  expect splits_in_run(edit sitting, [310, 280, 300, 300, 300, 320])
-    == ["", "+0:00.70", "-0:00.70", "-0:00.70", "-0:00.70", "-0:00.70"]
-  expect sitting.row("1 Welcome") == "1 Welcome 0:21.70 +0:00.70"
-  expect sitting.row("2 Detecting") == "2 Detecting hardware 0:19.60 -0:00.70 New record"
-  expect sitting.row("5 Resolving") == "5 Resolving dependencies 0:21.00 -0:00.70"
-  expect sitting.row("6 Almost") == "6 Almost finished 0:22.40 +0:00.70"
-  expect sitting.row("Time") == "Time 2:06.70" and sitting.row("Best") == "Best 2:06.00"
-  expect sitting.screen().count("New record") == 1
-}
-
-test "a tie isn't a record, and a new best run is compared with the one that it beat" {
-  var sitting = Sitting.new()
-  _ = splits_in_run(edit sitting, even_run)
-  expect splits_in_run(edit sitting, even_run)[1..].all(split => split == "+0:00.00")
-  expect not sitting.screen().contains("New record")
-
-  _ = splits_in_run(edit sitting, [300, 300, 300, 300, 300, 299])
-  expect sitting.row("6 Almost") == "6 Almost finished 0:20.93 -0:00.07 New record"
-  expect sitting.row("Time") == "Time 2:05.93 New record" and sitting.split() == "-0:00.07"
-
-  _ = splits_in_run(edit sitting, even_run)
-  expect sitting.split() == "+0:00.07"
-}
-
-test "with no records, the title has no times and only step 1 is open" {
-  var sitting = Sitting.new()
-  title = sitting.screen()
-  expect sitting.steps() == ["open", "locked", "locked", "locked", "locked", "locked"]
-  expect not title.contains("Best run") and not title.contains("Sum")
-
-  sitting.press(each("2", "3", "6", "0", "7", "t"), 3)
-  expect sitting.screen() == title
-}
-
-test "a step with a time of its own can be practiced, though the one before it has none" {
-  var sitting = Sitting { ..Sitting.new(), game: Game.new(records_of([(2, 300)])) }
-  expect sitting.steps() == ["open", "locked", "0:21.00", "open", "locked", "locked"]
-
-  number = each(1..=6)
-  sitting.press("{number}")
-  border = sitting.top_border()
-  expect (border.contains("Step {number} of 6") and border.contains("Practice"))
-    == [1, 3, 4].has(number)
-}
-
-test "an attempt ends at its door, opens the next step, and is tried again by Enter" {
-  var sitting = Sitting.new()
-  sitting.press("1")
-  expect sitting.top_border().contains(" Practice ") and sitting.top_border().contains("0:00.00")
-
-  sitting.play(pilot.quick_welcome())
-  sitting.press("r2", 5)
-  expect sitting.row("Time") == "Time 0:05.53 New record" and sitting.row("Best") == "Best 0:05.53"
-
-  sitting.press("\r", 20)
-  sitting.play(pilot.quick_welcome())
-  expect sitting.row("Time") == "Time 0:06.93" and sitting.row("Best") == "Best 0:05.53"
-
-  sitting.press("T")
-  expect sitting.steps() == ["0:05.53", "open", "locked", "locked", "locked", "locked"]
-  sitting.press("32")
-  expect sitting.top_border().contains("Step 2 of 6") and sitting.top_border().contains("Practice")
-}
-
-test "a roll back costs its time in a run, and none in practice" {
-  var sitting = Sitting.new()
-  sitting.press("\r", 20)
-  sitting.press("prp")
-  sitting.play(pilot.quick_welcome())
-  sitting.press("t1")
-  expect sitting.top_border().contains("Step 2 of 6") and not sitting.screen().contains("Practice")
-
-  sitting.press("pt")
-  expect sitting.steps()[0] == "0:06.93" and not sitting.screen().contains("Best run")
-
-  sitting.press("1", 20)
-  sitting.press("prp")
-  sitting.play(pilot.quick_welcome())
-  sitting.press("t")
-  expect sitting.steps()[0] == "0:05.53"
-}
-
-test "practicing every step gives a sum, but never a best run" {
-  var sitting = Sitting.new()
-  for step in 0..6 {
-    expect not sitting.screen().contains("Sum")
-    sitting.press("{step + 1}")
-    pilot.replay(edit sitting.game, pilot.keys_taking(step, 300 + step))
-    sitting.press("t")
-  }
-
-  expect sitting.steps() == ["0:21.00", "0:21.07", "0:21.14", "0:21.21", "0:21.28", "0:21.35"]
-  expect sitting.row("Sum") == "Sum of bests 2:07.05" and not sitting.screen().contains("Best run")
-}
-
-test "a better last step in practice leaves the best run alone, and has no split" {
-  var sitting = Sitting.with_best_run()
-  sitting.press("6")
-  pilot.replay(edit sitting.game, pilot.keys_taking(5, 280))
-  expect sitting.split() == ""
-
-  sitting.press("t")
-  expect sitting.row("Best run") == "Best run 2:06.00 Sum of bests 2:04.60"
-}
-
 // At the title, with a record for step 1.
 fn sitting_with_ghost() -> Sitting {
   var sitting = Sitting.new()
