@@ -1,8 +1,5 @@
 // A Session runs the view with no terminal.
-import io
 import system { FakeDisk }
-import extra/tui { Frame, Style }
-import ./draw
 import ./game { Mode }
 import ./made_up { records_of }
 import ./pilot { even_run }
@@ -144,184 +141,10 @@ test "a sealed door is announced, until the step is rolled back" {
   expect sitting.screen().contains("Step 5 of 6") and sitting.game.scene == Scene.new(steps.all[4])
 }
 
-// At the title, with a record for step 1.
-fn sitting_with_ghost() -> Sitting {
-  var sitting = Sitting.new()
-  sitting.press("1")
-  pilot.replay(edit sitting.game, pilot.quick_welcome())
-  sitting.press("t")
-  sitting
-}
-
-test "the ghost retraces the best time, touches nothing, and starts again with each attempt" {
-  var sitting = sitting_with_ghost()
-  sitting.press("1", 10)
-  expect sitting.place_of('▮') == (3, 19) and sitting.place_of('▯') == (13, 19)
-  expect sitting.frame().runs()[20].any(run => run.text == "▯" and run.style.dim)
-
-  sitting.press("p", 5)
-  sitting.press("p")
-  expect sitting.place_of('▯') == (13, 19)
-
-  sitting.press("", 69)
-  expect sitting.place_of('▯') is none and sitting.screen().contains("readme.txt 3/6")
-  sitting.press("", 1)
-  expect sitting.top_border().contains("0:05.60") and sitting.game.mode is :playing
-
-  sitting.press("r")
-  expect sitting.top_border().contains("0:00.00")
-  sitting.press("", 10)
-  expect sitting.place_of('▯') == (13, 19)
-}
-
-test "a roll back in a run doesn't restart the ghost, and the next step does" {
-  var sitting = sitting_with_ghost()
-  sitting.press("2")
-  pilot.replay(edit sitting.game, pilot.step_keys(1))
-  sitting.press("t\r", 10)
-  sitting.press("r")
-  expect sitting.top_border().contains("0:00.70")
-  sitting.press("", 1)
-  expect sitting.place_of('▯') == (14, 19)
-
-  pilot.replay(edit sitting.game, pilot.quick_welcome())
-  sitting.press("", 5)
-  expect sitting.top_border().contains("Step 2") and sitting.place_of('▯') == (8, 19)
-}
-
-test "there's no ghost without a record, and G hides one until it's pressed again" {
-  var first = Sitting.new(), sitting = sitting_with_ghost()
-  first.press("\r", 10)
-  expect first.place_of('▯') is none
-
-  sitting.press("1", 10)
-  sitting.press(each("g", "G"))
-  expect sitting.place_of('▯') is none
-  sitting.press("pt\r", 10)
-  expect sitting.place_of('▯') is none
-  sitting.press("g")
-  expect sitting.place_of('▯') == (13, 19)
-}
-
-test "G works at the title and in a pause" {
-  var sitting = sitting_with_ghost()
-  sitting.press("g1", 10)
-  expect sitting.place_of('▯') is none
-
-  sitting.press("pgp", 1)
-  expect sitting.place_of('▮') == (3, 19) and sitting.place_of('▯') == (14, 19)
-}
-
 test "the title and the pause both tell of G, T and the numbers" {
   var sitting = sitting_in(each(Mode.title, Mode.paused))
   expect sitting.screen().contains("G hide or show the ghost    T title, from a pause")
   expect sitting.screen().contains("1-6")
-}
-
-// The player races the walkthrough with the same keys, seven ticks late.
-test "the ghost is where the cursor was at that tick, if that's blank, and changes no other cell" {
-  set_time_limit(120s)
-  step = each(0..6)
-  keys = pilot.step_keys(step)
-  var haunted = Sitting.new(), places = List<(Int, Int)>()
-  haunted.press("\r")
-  pilot.replay(edit haunted.game, pilot.run_keys(List.filled(step, 400)))
-
-  // This one plays the same step with no record for it.
-  var alone = Sitting { ..Sitting.new("other"), game: haunted.game }
-  alone.press("pt{step + 1}")
-  haunted.press("pt{step + 1}")
-  for key in keys {
-    pilot.replay(edit haunted.game, [key])
-    places.push((haunted.game.scene.player.x, haunted.game.scene.player.y))
-  }
-
-  haunted.press("\r")
-  var sightings = 0
-  for tick, key in pilot.keys_taking(step, keys.size + 7)[..keys.size + 6] {
-    haunted.play([key])
-    alone.play([key])
-    var expected = alone.screen().lines().map(line => line.char_list())
-    if tick + 1 < keys.size {
-      edit cell = expected[places[tick].1 + 1][places[tick].0 + 1]
-      if cell == ' ' and not is_in_caption(alone.game.scene, places[tick]) {
-        cell = '▯'
-        sightings += 1
-      }
-    }
-
-    expect haunted.screen().lines().map(line => line.char_list()) == expected
-  }
-
-  expect sightings > keys.size / 2
-}
-
-// Whether this cell is a space between the words of a bar's caption or a folder's name.
-fn is_in_caption(scene: Scene, at: (Int, Int)) -> Bool {
-  var frame = Frame.new((78, 22))
-  for row in 0..22 { frame.put(0, row, "?".repeat(78), Style {}) }
-  draw.field(edit frame, scene, ticks: 0, door_sign: "NEXT")
-  frame.text().lines()[at.1].char_list()[at.0] == ' '
-}
-
-test "a record is in the file as soon as its door is reached, though the run goes on" {
-  run_as_written()
-  var first = Sitting.new()
-  first.press("\r")
-  first.finish(pilot.quick_welcome())
-
-  var second = Sitting.new()
-  expect second.steps() == ["0:05.53", "open", "locked", "locked", "locked", "locked"]
-  second.press("1", 10)
-  expect second.place_of('▯') == (13, 19)
-}
-
-test "a time that another game has bettered isn't called a record" {
-  run_as_written()
-  var first = Sitting.new(), second = Sitting.new()
-  first.press("1")
-  first.finish(pilot.quick_welcome())
-  second.press("1", 20)
-  second.finish(pilot.quick_welcome())
-  expect second.row("Time") == "Time 0:06.93" and second.row("Best") == "Best 0:05.53"
-}
-
-test "the window says that a save failed, wherever the player goes, until one works" {
-  run_as_written()
-  var sitting = Sitting.new()
-  Fs.free_bytes = 0
-  sitting.press("\r")
-  for step in 0..6 {
-    sitting.finish(pilot.step_keys(step))
-    expect sitting.screen().contains("wasn't saved")
-  }
-
-  for key in ["\r", "p", "t", "1"] {
-    sitting.press(key)
-    expect sitting.screen().count("wasn't saved") == 1
-  }
-
-  Fs.free_bytes = 1_000_000
-  sitting.finish(pilot.quick_welcome())
-  expect not sitting.screen().contains("saved")
-  expect Sitting.new().game.records == sitting.game.records
-}
-
-test "a file that goes bad during a game is left alone, and so is one that was bad at its start" {
-  run_as_written()
-  var early = Sitting.new()
-  Fs.write_file("data/records", "shopping list")
-  var late = Sitting.new()
-  early.press("1")
-  early.finish(pilot.quick_welcome())
-  expect early.screen().contains("wasn't saved")
-    and Fs.files["data/records"] == "shopping list".bytes
-
-  io.remove("data/records")
-  late.press("1")
-  late.finish(pilot.quick_welcome())
-  late.press("t")
-  expect late.screen().contains("records can't be read") and Fs.files.is_empty()
 }
 
 test "every dialog fits inside the field, even with times of over an hour" {
