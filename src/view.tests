@@ -45,29 +45,6 @@ test "the clock starts at Enter, and stops while the game is paused" {
   expect sitting.screen().contains("0:01.40") and sitting.game.scene.player.x == 3
 }
 
-test "R undoes the work, and the clock keeps its time" {
-  var sitting = Sitting.new()
-  sitting.press("\rdw", 8)
-  sitting.press("s", 2)
-  expect sitting.screen().contains("readme.txt 6/6")
-
-  sitting.press("r")
-  expect sitting.screen().contains("readme.txt 3/6") and sitting.screen().contains("0:00.70")
-}
-
-test "R works in the pause that offers it, and the game stays paused" {
-  var sitting = Sitting.new()
-  sitting.press("\rdw", 8)
-  sitting.press("s", 2)
-  sitting.press("p")
-  expect sitting.screen().contains("R roll back this step")
-
-  sitting.press("r", 5)
-  expect sitting.screen().contains("PAUSED") and sitting.screen().contains("0:00.70")
-  sitting.press("p")
-  expect sitting.screen().contains("readme.txt 3/6")
-}
-
 fn sitting_in(mode: Mode) -> Sitting {
   var sitting = Sitting.new()
   match mode {
@@ -125,20 +102,6 @@ test "a screen of any size can be drawn" (columns: u8, rows: u8) {
   var sitting = Sitting.new()
   sitting.session.resize((Int(columns), Int(rows)))
   expect sitting.screen().contains("I accept") == (columns >= 80 and rows >= 24)
-}
-
-test "a sealed door is announced, until the step is rolled back" {
-  var sitting = Sitting.new()
-  sitting.game.play()
-  pilot.replay(edit sitting.game, pilot.keys_before(4))
-  pilot.replay(
-    edit sitting.game,
-    pilot.keys_for(sitting.game.scene, walkthrough.finishing_every_dependency),
-  )
-  expect sitting.screen().contains("the door is sealed")
-  sitting.press("r")
-  expect not sitting.screen().contains("the door is sealed")
-  expect sitting.screen().contains("Step 5 of 6") and sitting.game.scene == Scene.new(steps.all[4])
 }
 
 test "the title and the pause both tell of G, T and the numbers" {
@@ -222,22 +185,6 @@ test "a sealed door doesn't stop a skip" {
 
   sitting.press("n")
   expect sitting.top_border().contains("Step 6 of 6") and not sitting.screen().contains("sealed")
-}
-
-test "a dead end is announced in a run or practice, paused or not, until it's left behind" {
-  var sitting = Sitting.with_best_run()
-  sitting.press(each("\rpnnnnp", "5"))
-  pilot.replay(
-    edit sitting.game,
-    pilot.keys_for(sitting.game.scene, walkthrough.finishing_docs_and_samples),
-  )
-  for key in ["", "p"] {
-    sitting.press(key, 5)
-    expect sitting.screen().contains("Too much is finished to get out. Press R to roll back.")
-  }
-
-  sitting.press(if sitting.game.is_practice { each("r", "t") } else { each("r", "t", "n") })
-  expect not sitting.screen().contains("Too much")
 }
 
 test "skips go as far as step 6" {

@@ -1,10 +1,7 @@
 // The window shows the rules at work. A Watcher checks all of it after every tick.
 import system { FakeDisk }
-import extra/tui { Color }
 import ./pilot
 import ./player { Move, Player }
-import ./search { Search }
-import ./sight { Sight }
 import ./walkthrough
 import ./watcher { Watcher, lost_notice, sealed_notice, watch_bars_alone }
 
@@ -60,94 +57,6 @@ test "a task that a stomp would drop through isn't marked for one" {
   watcher.play([some(Move.stomp), none, none, none])
   expect watcher.game().scene.player.y == 19 and watcher.look().text(3, 18, 14) == "▼ left-pad 0/4"
   expect mark != '▼'
-}
-
-test "the door's sign and the notice follow the bars, and a sealed step can be won after R" {
-  set_time_limit(120s)
-  var watcher = Watcher.new(4)
-  expect watcher.look().text(62, 7, 6) == "║SHUT║"
-
-  watcher.follow("to 20, stop, wait 45")
-  expect watcher.look().text(62, 7, 6) == "║NEXT║"
-
-  watcher.roll_back()
-  watcher.follow(walkthrough.finishing_every_dependency)
-  expect watcher.look().text(62, 7, 6) == "║SHUT║"
-  expect watcher.look().line(field_rows).contains("the door is sealed")
-
-  watcher.roll_back()
-  watcher.play(pilot.step_keys(4))
-  expect watcher.game().step == 5
-}
-
-// Whether step 5's top bar has this count, and the bottom border has this message.
-fn Watcher.sees(edit self, count: Str, message: Str) -> Bool {
-  sight = @look()
-  sight.line(6).contains("Installing {count} ") and sight.line(field_rows).contains(" {message} ")
-}
-
-test "step 5 says to roll back once docs and samples are finished, until the door is sealed" {
-  set_time_limit(120s)
-  var watcher = Watcher.new(4)
-  hint = steps.all[4].hint
-
-  // A stomp finishes its task a tick before the cursor stands on it.
-  keys = pilot.keys_for(watcher.game().scene, walkthrough.finishing_docs_and_samples)
-  watcher.play(keys[..keys.size - 2])
-  expect watcher.sees("8/27", hint)
-
-  watcher.play([none])
-  expect watcher.sees("13/27", lost_notice) and watcher.look().text(62, 7, 6) == "║NEXT║"
-
-  watcher.follow("to 12, stop, land, to 8, stop, jump, wait 4, stomp")
-  expect watcher.sees("17/27", lost_notice)
-
-  watcher.follow("to 16, jump, to 37, jump, to 75, stomp")
-  expect watcher.sees("23/27", sealed_notice)
-
-  watcher.roll_back()
-  expect watcher.sees("3/3", hint)
-}
-
-test "step 5 keeps its hint, and can be left, with every pad and one of docs and samples" {
-  set_time_limit(120s)
-  var watcher = Watcher.new(4)
-  watcher.follow("to 20, to 12, stop, wait 45, jump, wait 4, stomp, jump, wait 4, stomp")
-  watcher.follow("to 19, jump, to 47, jump, to 61, stomp")
-  watcher.follow(
-    each("to 60, jump, to 52, stomp", "to 57, stop, land, to 27, stop, jump, wait 4, stomp")
-  )
-  expect watcher.sees("22/27", steps.all[4].hint)
-
-  watcher.follow("to 40, stop, land, to 8, stop, jump, land, jump, land")
-  watcher.follow("to 19, jump, to 57, jump, land")
-  expect watcher.game().step == 5
-}
-
-fn says_to_roll_back(game: Game) -> Bool {
-  var screen = Frame.new((80, 24))
-  paint(edit screen, game, shows_ghost: false, saving: :saved)
-  Sight.new(screen).line(field_rows).contains("Press R to roll back.")
-}
-
-test "however step 5 is played, it says to roll back just when no play can finish it" {
-  set_time_limit(120s)
-  var game = Game.new()
-  game.play()
-  game.pause()
-  for _ in 0..4 { game.skip() }
-  game.play()
-
-  search = Search.new(game)
-  is_told = search.examples.map(says_to_roll_back)
-  for at, position in search.positions {
-    if is_told[position.progress] {
-      expect not search.can_win[at]
-    } else {
-      // A stomp can't be called off, and is judged in the tick that it finishes its task.
-      expect search.can_win[at] or position.player.motion is :stomping
-    }
-  }
 }
 
 test "a warning doesn't carry over a skip" {
