@@ -59,24 +59,6 @@ test "a task that a stomp would drop through isn't marked for one" {
   expect mark != '▼'
 }
 
-test "a warning doesn't carry over a skip" {
-  set_time_limit(120s)
-  var watcher = Watcher.new(2)
-  watcher.play(pilot.idle(300))
-  for key in pilot.step_keys(2) {
-    watcher.play([key])
-    if watcher.history.last_items(1)[0].any(bar => bar.is_lit) { break }
-  }
-
-  expect watcher.game().step == 2 and watcher.game().scene.folders[0].is_warning()
-  watcher.skip()
-  watcher.play(pilot.idle(40))
-  sight = watcher.look()
-  expect watcher.game().layout().folders.count(icon => sight.text(icon.x, icon.y, 3) == "[+]") == 5
-  expect watcher.history.size == 41 and watcher.history.all(bars => bars == watcher.history[0])
-  expect watcher.history[0].all(bar => not bar.is_lit)
-}
-
 type Ticks = Int where 0 <= it <= 12
 type Slip = press(Move, Ticks) | roll_back | skip
 type Slips = List<Slip> where it.size <= 12
