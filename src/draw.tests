@@ -1,7 +1,7 @@
+import ./helpers/pilot { follow, parse }
+import ./helpers/sight { Sight }
 import ./layout { Bar, Icon, Layout, hidden, parent, task }
-import ./pilot { follow, parse }
-import ./player { Move, field_columns, field_rows }
-import ./sight { Sight }
+import ./player { field_columns, field_rows }
 import ./steps
 
 fn picture(scene: Scene) -> Text {

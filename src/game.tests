@@ -1,4 +1,4 @@
-import ./pilot
+import ./helpers/pilot
 
 fn Game.escape(edit self, after_ticks: Int) {
   @play()

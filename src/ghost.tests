@@ -2,9 +2,9 @@
 import system { FakeDisk }
 import extra/tui { Frame, Style }
 import ./draw
-import ./pilot
+import ./helpers/pilot
+import ./helpers/sitting { Sitting }
 import ./scene { Scene }
-import ./sitting { Sitting }
 
 with Fs, Disk, FileInfo, FileControl = FakeDisk.new()
 

@@ -10,9 +10,9 @@ import server/scenarios {
   start_command, write_file,
 }
 import extra/tui
-import ./made_up { records_of }
+import ./helpers/made_up { records_of }
+import ./helpers/pilot { even_run, idle, run_keys }
 import ./main
-import ./pilot { even_run, idle, run_keys }
 import ./player { Move }
 import ./timing { tick_time }
 

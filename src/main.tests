@@ -4,7 +4,7 @@ import sockets { FakeSignals }
 import system { FakeEnv, FakeLog, FakeStdin, FakeStdout }
 import unix { FakeProcess, FakeTerminal }
 import extra/tui
-import ./pilot
+import ./helpers/pilot
 import ./player { Move }
 import ./timing { tick_time }
 

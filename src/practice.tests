@@ -1,9 +1,9 @@
 // Practice, and the records that the title lists.
 import system { FakeDisk }
 import ./game { Game }
-import ./made_up { records_of }
-import ./pilot
-import ./sitting { Sitting }
+import ./helpers/made_up { records_of }
+import ./helpers/pilot
+import ./helpers/sitting { Sitting }
 
 with Fs, Disk, FileInfo, FileControl = FakeDisk.new()
 

@@ -2,7 +2,7 @@ import codec
 import sim
 import system { FakeDisk }
 import tasks
-import ./made_up { records_of }
+import ./helpers/made_up { records_of }
 import ./records { Run }
 
 with Fs, Disk, FileInfo, FileControl = FakeDisk.new()

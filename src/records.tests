@@ -1,4 +1,4 @@
-import ./made_up { records_of, trail_of }
+import ./helpers/made_up { records_of, trail_of }
 import ./steps
 
 expect step_count == steps.all.size

@@ -2,15 +2,15 @@
 import system { FakeDisk }
 import extra/tui { Frame }
 import ./game { Game }
-import ./pilot
+import ./helpers/pilot
+import ./helpers/search { Search }
+import ./helpers/sight { Sight }
+import ./helpers/sitting { Sitting }
+import ./helpers/walkthrough
+import ./helpers/watcher { Watcher, lost_notice, sealed_notice }
 import ./player { field_rows }
 import ./scene { Scene }
-import ./search { Search }
-import ./sight { Sight }
-import ./sitting { Sitting }
 import ./steps
-import ./walkthrough
-import ./watcher { Watcher, lost_notice, sealed_notice }
 import ./window
 
 with Fs, Disk, FileInfo, FileControl = FakeDisk.new()

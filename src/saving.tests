@@ -1,8 +1,8 @@
 // When the view saves, and what the window says of it. keeper.tests tries the whole program.
 import io
 import system { FakeDisk }
-import ./pilot
-import ./sitting { Sitting }
+import ./helpers/pilot
+import ./helpers/sitting { Sitting }
 
 with Fs, Disk, FileInfo, FileControl = FakeDisk.new()
 

@@ -1,5 +1,5 @@
+import ./helpers/pilot { follow }
 import ./layout { Icon, hidden, parent, task }
-import ./pilot { follow }
 
 // The bars are numbered in this order, from 0.
 const sample = Layout {

@@ -1,11 +1,11 @@
 // Skipping a step: when it's offered, what begins next, and what becomes of the times.
 import system { FakeDisk }
-import ./pilot { even_run }
+import ./helpers/pilot { even_run }
+import ./helpers/sitting { Sitting }
+import ./helpers/walkthrough
+import ./helpers/watcher { Watcher }
 import ./scene { Scene }
-import ./sitting { Sitting }
 import ./steps
-import ./walkthrough
-import ./watcher { Watcher }
 
 with Fs, Disk, FileInfo, FileControl = FakeDisk.new()
 

@@ -1,7 +1,7 @@
 // The splits in the top border, and the times at a run's ending.
 import system { FakeDisk }
-import ./pilot { even_run }
-import ./sitting { Sitting }
+import ./helpers/pilot { even_run }
+import ./helpers/sitting { Sitting }
 
 with Fs, Disk, FileInfo, FileControl = FakeDisk.new()
 

@@ -1,8 +1,8 @@
+import ./helpers/pilot { follow, parse }
+import ./helpers/walkthrough
 import ./layout { door_width, icon_width }
-import ./pilot { follow, parse }
 import ./player { Floor, Move, Player, field_columns, field_rows }
 import ./scene { Scene }
-import ./walkthrough
 
 fn played(start: Layout, route: Str) -> Scene {
   var scene = Scene.new(start)

@@ -2,10 +2,10 @@
 // have files of their own: ghost, practice, roll_back, saving, skips and splits.
 import system { FakeDisk }
 import ./game { Mode }
-import ./made_up { records_of }
-import ./pilot { even_run }
+import ./helpers/made_up { records_of }
+import ./helpers/pilot
+import ./helpers/sitting { Sitting }
 import ./records { Run }
-import ./sitting { Sitting }
 
 with Fs, Disk, FileInfo, FileControl = FakeDisk.new()
 

@@ -1,9 +1,9 @@
 // The window shows the rules at work. A Watcher checks all of it after every tick.
 import system { FakeDisk }
-import ./pilot
-import ./player { Move, Player }
-import ./walkthrough
-import ./watcher { Watcher, lost_notice, sealed_notice, watch_bars_alone }
+import ./helpers/pilot
+import ./helpers/walkthrough
+import ./helpers/watcher { Watcher, watch_bars_alone }
+import ./player { Move }
 
 with Fs, Disk, FileInfo, FileControl = FakeDisk.new()
 

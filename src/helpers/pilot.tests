@@ -1,9 +1,9 @@
 // Makes the keys that tests play: a list with the move, if any, that comes before each tick. Most
 // are worked out from a route, which is a list of what a player would do.
-import ./game { Game }
-import ./player { Move }
-import ./scene { Scene }
-import ./steps
+import ../game { Game }
+import ../player { Move }
+import ../scene { Scene }
+import ../steps
 import ./walkthrough
 
 pub type Action =

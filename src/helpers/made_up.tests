@@ -1,5 +1,5 @@
 // Records that nobody played.
-import ./records { Records, Spot, Trail }
+import ../records { Records, Spot, Trail }
 
 // A ghost that stays in this column, which tells it from another of the same time.
 pub fn trail_of(ticks: Size, x: u8 = 3) -> Trail { List.filled(ticks, Spot { x, y: 19 }) }

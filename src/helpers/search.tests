@@ -1,7 +1,7 @@
 // Tries every way to play a step, with any number of keys between two ticks.
-import ./game { Game }
-import ./player { Move, Player }
-import ./work { Count }
+import ../game { Game }
+import ../player { Move, Player }
+import ../work { Count }
 
 // All that can change in a scene apart from the cursor. A folder holds what the counts lack.
 data Progress { counts: List<Count>, warnings: List<Size?> }

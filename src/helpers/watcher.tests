@@ -1,15 +1,15 @@
 // Plays from the keyboard, and checks the rules against the whole window after every tick. What it
 // expects comes from the step's layout and each task's counts, by sums and divisions of its own.
 import extra/tui { Color }
-import ./draw { bars_alone, yellow }
-import ./game { Game }
-import ./layout { Bar, Door, Layout, Track }
+import ../draw { bars_alone, yellow }
+import ../game { Game }
+import ../layout { Bar, Door, Layout, Track }
+import ../player { Move, Player, field_columns, field_rows }
+import ../scene { Scene }
+import ../steps
 import ./pilot
-import ./player { Move, Player, field_columns, field_rows }
-import ./scene { Scene }
 import ./sight { Sight }
 import ./sitting { Sitting }
-import ./steps
 
 // A task as it's laid out. `folder` is where its work is hidden, if it is.
 data Task { bar: Size, done: Size, units: Size, folder: Text? }

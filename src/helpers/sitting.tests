@@ -2,15 +2,15 @@
 // records, so a test that uses one needs a FakeDisk.
 import extra/term_ui as ui
 import extra/tui { Frame }
-import ./game { Game }
-import ./keeper { Keeper, Place }
-import ./keyboard
+import ../game { Game }
+import ../keeper { Keeper, Place }
+import ../keyboard
+import ../player { Move }
+import ../steps
+import ../timing { tick_time }
+import ../view
 import ./pilot
-import ./player { Move }
 import ./sight { Sight }
-import ./steps
-import ./timing { tick_time }
-import ./view
 
 pub data Sitting { game: Game, session: ui.Session, shows_ghost: Bool = true, keeper: Keeper }
 
