@@ -1,25 +1,59 @@
 # Almost Finished Installing
 
-A platform game for the terminal, played on progress bars. You're a cursor, climbing out of an
-installation that will never end. Only the filled part of a bar holds you up.
+This is a platform game for the terminal, played on progress bars. You're a cursor, climbing out of
+an installation that will never end. It has six steps, each with a door, and your score is the time
+that you take to get through them all. Only the filled part of a bar holds you up.
 
-- **Stomp a task** `▼` to finish it. It fills, and so does its share of each parent above it.
+- **Stomp a task** `▼` to finish it. It fills, and so does its share of each parent bar above it.
 - **Touch a folder** `[+]` and it turns out that there's more to do. The bars that total the new
   tasks flash, and then slide back from under you.
 - **A door** is shut while a bar lies on top of it, so sometimes you need the bad news.
 
-If you finish so much that you can't get out, the bottom border tells you to roll back.
+## Your first game
 
-There are six screens, and your score is the time that you take to reach the exit.
-
-## Playing
+You need Stet, and a UTF-8 terminal of at least 80 columns by 24 rows. Run these commands in this
+folder, to build the game and start it:
 
     stet build
     tmp/main
 
-It needs a UTF-8 terminal of at least 80 by 24, and pauses if yours gets smaller than that. A
-terminal that lags or stalls doesn't pause the game. It plays on and that time counts, so a stall
-can hide a folder's warning.
+1. Press Enter to start a run. You're the `▮` at the bottom left.
+2. Press D to run right, and then A to stop below the bar named `readme.txt`, under its solid half.
+3. Press W to jump onto that bar, and once you've landed, press S to stomp it.
+
+The task fills, and its parents, `Unpacking` and `Installing`, grow too. Apart from your time and
+the column that you stopped in, the window now shows this:
+
+```text
+┌─ Step 1 of 6: Welcome ──────────────────────────────── P: help ──── 0:03.36 ─┐
+│                                                                              │
+│                                                                              │
+│                                                                              │
+│                                                                     ╔════╗   │
+│                                                                     ║NEXT║   │
+│   ██████████████████████████████████████████░░░░░░░░░░░░░░░░░░░░░░░░░░░░░░   │
+│   Installing 14/24 58%                                                       │
+│                                                                              │
+│                  ███████░░░░░░░░░░░░░░░                                      │
+│                  ▼ splash.bmp 3/9                                            │
+│                                                                              │
+│                                            ████████████████████░░░░░░░░░░    │
+│                                            Unpacking 9/13 69%                │
+│                                                                              │
+│                                ████████░░░░░░░░░░░░                          │
+│                                ▼ license.txt 3/7                             │
+│              ▮                                                               │
+│          ████████████████████                                                │
+│          ✓ readme.txt 6/6                                                    │
+│                                                                              │
+│██████████████████████████████████████████████████████████████████████████████│
+│✓ Downloading the installer 2/2                                               │
+└─ The door is the goal. ←→ run, the other arrow stops. ↑ jumps. ↓ stomps ▼. ──┘
+```
+
+Keep climbing to the door marked `NEXT`, or press Q to quit.
+
+## How to play
 
 | Key | What it does |
 |-|-|
@@ -28,29 +62,29 @@ can hide a folder's warning.
 | ← → or A, D | Runs. You keep running until you press the other arrow or stomp |
 | ↑, W or Space | Jumps, even up through a bar |
 | ↓ or S | Stomps. From the air, it works on the empty part of a task too |
-| R | Rolls the screen back to its start. The clock keeps running, except in practice, where it goes back to zero |
-| P or Esc | Pauses, and shows the keys |
+| R | Rolls the step back to its start. That zeroes the clock in practice, but not in a run |
+| P or Esc | Pauses and shows the keys, or resumes |
 | N | In a pause during a run, skips to the next step. The last step can't be skipped |
-| G | Hides or shows the ghost |
+| G | Hides or shows the ghost, a dim `▯` that retraces your best time for the step |
 | T | From a pause or an ending, returns to the title |
 | Q | Quits, and prints your best run if you have one |
-
-Esc and the key after it both act, in order, however close they come. A terminal sends Alt with a
-letter just as it sends Esc and that letter, so the game treats them alike: during a run, Alt-N
-pauses and skips. An arrow is one key, and doesn't pause.
 
 In a bar, `█` is floor, `▓` is floor that a folder is about to take, `░` is empty, and `▒` is empty
 but would fill if you stomped now. A parent has the same color as its own tasks.
 
+If you finish so much that you can't get out, the bottom border tells you to roll back. If a step is
+too hard, you can skip it with no penalty on the clock. The steps that you do finish still set their
+records, but the skipped one sets none, and that run can't be your best.
+
+The game pauses if your terminal gets too small. If the terminal only lags or stalls, the game plays
+on and that time counts, so a stall can hide a folder's warning.
+
 ## Records
 
 The game keeps your best run, and your best time for each step from any run or practice. The title
-lists them, and a step can be practiced once it or the one before has a record. In a run, the top
-border shows how far behind (`+`) or ahead of (`-`) your best run you were at the last door. A dim
-`▯` retraces your best time for the step.
-
-If you're stuck, pause and press N. The clock carries on with no penalty, and the steps that you do
-finish still set their records. The skipped step sets none, and that run can't be your best.
+lists them. You can practice step 1 at once, and any other step once it or the one before has a
+record. In a run, the top border shows how far behind (`+`) or ahead of (`-`) your best run you were
+at the last door.
 
 Each record is saved as you earn it, with its ghost, in the first of these that's given or set:
 
@@ -59,89 +93,37 @@ Each record is saved as you earn it, with its ghost, in the first of these that'
 3. `%LOCALAPPDATA%\almost-finished\records`, on Windows only
 4. `~/.local/share/almost-finished/records`
 
-If that name is a symbolic link, the game loads and saves the file that it leads to, and the link
-stays a link.
+If that name is a symbolic link, the game uses the file that it leads to, and the link stays a link.
+Several games can share the file. If a save fails, the window says so, and the game tries again at
+the next record and when you quit.
 
-Several games can share the file. If it can't be read, the title says so and the game leaves it
-alone, so move it away to start afresh. If a save fails, the window says so, and the game tries
-again at the next record and when you quit.
+If the file can't be read, the title says so, and the game leaves it alone and saves nothing. To
+start afresh, move the file away and then restart the game, since it won't save until you do.
 
 ## What's proved
 
-These rules are proved of the game as it's held in memory, for any layout and any play. Reading the
-keyboard, drawing the window, and loading and saving the file are only tested.
+`stet prove` proves these rules of the game as it's held in memory, however it's played. The proofs
+are about calls that return, so they don't rule out a crash.
 
-- **Bars.** A bar's floor is its finished work divided by its known work, rounded down to whole
-  cells. It's full only when all of its known work is done. A parent's counts always equal the sums
-  of its children's.
-- **Warnings.** Within a screen, a bar gets shorter only by a roll back, or after the whole warning
-  of a folder that holds work for it. The warning starts when the cursor touches the folder, and no
-  tick of it is left out. No work is made up or lost as a folder empties.
-- **Keys and pauses.** No key changes a bar, a folder or the clock by itself, apart from R, Enter at
-  an ending, 1 to 6 at the title, N in a pause, and T in a pause or at an ending. A tick changes
-  nothing unless the game is being played.
-- **Stomps.** A stomp finishes all of a task whose track is right below the cursor, filled or empty,
-  once its folder has given up all of its work. No other task is finished, and a tick undoes none.
-- **Floors.** The cursor stands only on a filled cell, by the counts as they are after any slide or
-  stomp. It drops a row at a time, and only into a cell that's empty at that moment. Above the last
-  row, a cursor with nothing below it is in free fall within 13 ticks.
-- **No short cuts.** Within a screen, a tick moves the cursor by at most one column and one row,
-  unless it takes it from the last row back to the start.
-- **Doors.** Unless it's skipped, a screen ends just when a tick leaves the cursor in a door with no
-  filled cell on top. The next screen then begins, or after the last one, the run ends. In practice,
-  the attempt ends.
-- **Sealed doors.** A door counts as sealed just when a bar would cover it even with every folder
-  emptied. It's then shut, and stays so until a roll back. A door that isn't sealed may still be
-  out of reach for good.
-- **Rolling back.** During play or a pause, R puts the bars, the folders and the cursor back just as
-  the screen began. It doesn't end a pause. It zeroes the clock in practice, but not in a run.
-- **Skips.** In a run's pause before step 6, N moves on by exactly one step, and stays paused. That
-  step is laid out as it always is, and is timed from its own start. Anywhere else, N does nothing.
-  It never changes the clock or a record.
-- **Times.** The clock starts each run or practice at zero, and counts each tick of play and no
-  other. A run finishes or skips its six steps in order, and each tick counts toward just one step.
-- **Records.** Finishing a step sets its record just when it has none, or the new time is lower. The
-  record keeps where the cursor was after each tick, which is its ghost.
-- **The best run.** Finishing a run with no skip makes it the best just when there's none, or its
-  time is lower. Practice never does. No step of a new best run is quicker than that step's record.
-- **Keeping records.** Nothing else changes a record, apart from taking in one from the file that's
-  at least as good. While the game is open, none is lost or gets slower.
-- **Practice.** A step can be practiced from the title just when it's the first, or it or the one
-  before has a record.
-- **The ghost.** Two games that differ only in their records, and so in their ghosts, keep the same
-  bars, cursor and times through any move, roll back, skip, pause or tick.
-- **Merging.** Records that are turned into bytes read back the same. Merging with a file's bytes
-  keeps the better of each record, and gives nothing to write if those bytes can't be read. Once a
-  game has marked its file as unreadable, its saves write nothing. That it marks a bad file at the
-  start is only tested.
-
-The proofs are about calls that return, so they don't rule out a panic.
+- **Bars.** A bar's length is its finished work divided by its known work, rounded down to whole
+  cells, and a parent's counts are the sums of its children's.
+- **Warnings.** Within a step, a bar gets shorter only by a roll back, or after the whole warning of
+  a folder that holds work for it.
+- **The cursor.** It stands only on filled cells, and during play only its stomp finishes a task.
+- **Steps.** A step is finished just when the cursor is in a door with no filled cell on top. A roll
+  back restores the step, and a skip moves on by exactly one.
+- **The clock.** A run's clock counts each tick of play, and no pause, roll back or skip changes it.
+- **Records.** Play sets a record only by a first or a quicker finish, and a best run only if it had
+  no skip. No record is lost or gets slower, in play or in a merge with another game's.
+- **The ghost.** It makes no difference to the bars, the cursor or the clock.
 
 ## What's only tested
 
-- That the window shows all of that: the counts, the lengths, the colors, the flashing, what a stomp
-  would fill, the cursor, the door's sign, the notices to roll back and the clock. The tests type
-  keys and read the whole window after every tick, in scripted and random play.
-- That a bar blinks all through each folder's warning, however the folders overlap.
-- That a screen begins with the counts, folders and cursor that its layout gives.
-- That each screen can be finished, and can't be finished before its bars have changed. One test
-  wins the whole game from the keyboard.
-- That step 5 says to roll back just when no play could finish it, once any stomp has landed. The
-  test searches every position that the step can get into.
-- That a tick takes 70 ms and a warning 18 ticks, how a time is written, and which time
-  is printed at the end.
-- That a stalled terminal's time counts, that a slow save's doesn't, and that a terminal that's too
-  small pauses the game.
-- The title's records and their sum, the splits, the endings and their marks, and that they fit.
-- That the pause offers N just when it would work, and what the ending says of a skip.
-- Where the ghost is drawn, that it changes no other cell, and that G hides it.
-- Saving: where the file is, that a link is followed and no other file changes, that a game loads it
-  at the start, that a record is in it by the time that the window shows it, that a kill or a power
-  cut leaves the old records or the new, that games which save at once lose nothing, that a damaged
-  file is refused and left alone, and what's said when a save fails.
-- Running, the shape of a jump, the return to the start after a fall, which key moves, pauses or
-  quits, and which step each number starts.
-- That Esc does what P does, however soon the next key follows.
+`stet test --scripts` tries the rest, in scripted and random play.
 
-That a bar never has more work finished than known is checked at run time, and so is that a layout
-starts the cursor above the last row, and that a best run has six times in order.
+- **The window** shows the bars, their flashing, the ghost, the times and the notices as it should.
+- **Keys** are read from the terminal and do what the table says, and the clock keeps real time.
+- **Each step** starts as it's laid out, and can be finished by running, jumping and stomping.
+  Step 5 says to roll back just when it can't be won, once any stomp has landed.
+- **The file** is found, loaded and saved as described above. A kill or a power cut leaves the old
+  records or the new, and games that save at once lose nothing. Windows is tried only with a fake.

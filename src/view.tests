@@ -29,6 +29,16 @@ test "the first step says that the door is the goal" {
   expect sitting.screen().contains("The door is the goal.")
 }
 
+test "README.md's first keys stomp readme.txt, from anywhere under its solid half" {
+  var sitting = Sitting.new()
+  sitting.press("\rd", each(7..=16))
+  sitting.press("aw", 14)
+  sitting.press("s", 1)
+  for caption in ["✓ readme.txt 6/6", "Unpacking 9/13 69%", "Installing 14/24 58%"] {
+    expect sitting.screen().contains(caption)
+  }
+}
+
 test "the clock starts at Enter, and stops while the game is paused" {
   var sitting = Sitting.new()
   sitting.press("d", 5)
