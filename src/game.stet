@@ -71,7 +71,7 @@ fn fresh(take records: Records, mode: Mode, step: Size, is_practice: Bool) -> Ga
   proved require mode is not :escaped and if is_practice { mode is not :title } else { step == 0 }
 
   scene = Scene.new(steps.all[step])
-  Game { mode, is_practice, step: step, scene, to_beat: copy records, records }
+  Game { mode, is_practice, step, scene, to_beat: copy records, records }
 }
 
 pub fn Game.layout(self) -> read Layout { steps.all[@step] }
@@ -237,7 +237,7 @@ pub fn Game.tick(edit self) {
   claim if old @mode is :playing {
     if not is_in_open_door(ticked(old @scene)) {
       @mode is :playing and @step == old @step and @scene == ticked(old @scene)
-    } else if not @is_practice and old @step + 1 < steps.all.size {
+    } else if not @is_practice and old @step < last_step {
       @mode is :playing and @step == old @step + 1 and is_at_start_of_step(self)
     } else {
       @mode is :escaped and @step == old @step and @scene == ticked(old @scene)
